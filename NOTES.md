@@ -1,0 +1,15 @@
+# Notes
+
+## Open questions about the spec
+- **Which differing path is "first"?** We take reading order: a list comes before its contents, and those come before the next list. So `[0, 1]` is named before `[1]`, though `[1]` is shallower.
+- **What does reducing at a depth combine?** We turn each item at that depth into one value, made from all the values under it. Nothing adds across sibling lists position by position, as a column sum would.
+- **What are a level's "counts"?** We make them a jagged array, and not a flat list. `[[[]], []]` and `[[], [[]]]` flatten to the same array and have the same flat counts, so a flat list couldn't restore both.
+
+## Rules that must always hold
+1. Every array is well formed: each value and each inner list is in exactly one list.
+2. Empty inner lists keep their places when I map, sort or filter values.
+3. Flattening a level and regrouping by its counts gives me back my array.
+4. Two arrays combine exactly when their shared levels match, and a refusal names the first path where they differ.
+5. A value that I spread reaches everything under its own item, and nothing else. One order's discount never lands on another order's parcel.
+6. Sorting, filtering and padding never move anything into another list, and lose only what I filtered out.
+7. A reduction counts each value once, for the item that holds it.
