@@ -1,0 +1,56 @@
+// One level of a jagged array: a row of lists, told apart by where each one's items start.
+
+must only panic explicitly
+
+// List i holds the items from offsets[i] up to offsets[i + 1]. The offsets are frozen so that
+// arrays with a level in common share its memory.
+pub type Level { pub readonly offsets: Frozen<List<Int>> }
+  claim are_offsets(@offsets)
+
+// Offsets start at 0 and never fall.
+pub spec fn are_offsets(offsets: [Int]) -> Bool {
+  offsets.size >= 1 and offsets[0] == 0 and every j in 0..offsets.size {
+    every i in 0..j { offsets[i] <= offsets[j] }
+  }
+}
+
+// Returns the position of the first offset that's missing, or that breaks the rule for offsets.
+pub fn find_bad_offset(offsets: [Int]) -> Int? {
+  claim (result is none) == are_offsets(offsets)
+
+  if offsets.first() != 0 { return 0 }
+  for at in 1..offsets.size {
+    invariant are_offsets(offsets[..at])
+
+    if offsets[at] < offsets[at - 1] { return at }
+  }
+
+  none
+}
+
+pub fn Level.new(take offsets: List<Int>) -> Level {
+  proved require are_offsets(offsets)
+
+  Level { offsets: Frozen.of(offsets) }
+}
+
+// Returns a level that has one list, which holds all the items.
+pub fn Level.single(item_count: Size) -> Level { Level([0, item_count]) }
+
+pub fn Level.list_count(self) -> Int { @offsets.size - 1 }
+
+pub fn Level.item_count(self) -> Int { @offsets[@list_count()] }
+
+pub fn Level.size_of(self, list: Int) -> Int {
+  require 0 <= list < @list_count()
+
+  @offsets[list + 1] - @offsets[list]
+}
+
+// Returns the list that holds an item.
+pub fn Level.holder_of(self, item: Int) -> Int {
+  require 0 <= item < @item_count()
+  claim 0 <= result < @list_count() and @offsets[result] <= item < @offsets[result + 1]
+
+  @offsets.partition_point(offset => offset <= item) - 1
+}
