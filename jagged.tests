@@ -1,0 +1,50 @@
+fn orders() -> Jagged<Int> {
+  Jagged<List<Int>>.from_lists([[[1, 2], []], [], [[3]]]).expand(parcels => parcels)
+}
+
+test "nested lists become flat values and offsets" {
+  array = orders()
+  expect array.depth() == 3 and array.values == [1, 2, 3]
+  expect array.offsets(0) == [0, 3]
+  expect array.offsets(1) == [0, 2, 2, 3]
+  expect array.offsets(2) == [0, 2, 2, 3]
+  expect array.offsets(each(-1, 3)) fails BadDepth { lowest: 0, highest: 2, .. }
+  expect Jagged<Int>.from_offsets([1, 2, 3], [[0, 2, 2, 3], [0, 2, 2, 3]]) == array
+}
+
+test "an array with no values still has a depth" {
+  expect Jagged<Int>.from_lists([]).depth() == 2
+  expect Jagged<Int>.from_lists([]) != Jagged<Int>.from_list([])
+  expect Jagged<Int>.from_offsets([], [[0], [0], [0]]).depth() == 4
+}
+
+fn over_three_values(offsets: [List<Int>]) -> Jagged<Int> {
+  Jagged.from_offsets([1, 2, 3], offsets)
+}
+
+test "offsets that would lose or repeat an item are refused" {
+  expect over_three_values([[]]) fails BadOffsets { depth: 1, position: 0 }
+  expect over_three_values([[1, 3]]) fails BadOffsets { depth: 1, position: 0 }
+  expect over_three_values([[0, 2]]) fails BadOffsets { depth: 1, position: 1 }
+  expect over_three_values([[0, 1, 4]]) fails BadOffsets { depth: 1, position: 2 }
+  expect over_three_values([[0, 3], [0, 2, 1, 3]]) fails BadOffsets { depth: 2, position: 2 }
+  expect over_three_values([[0, 1], [0, 1, 3]]) fails BadOffsets { depth: 1, position: 1 }
+}
+
+test "a path finds a value, and never one in the next list" {
+  array = orders()
+  expect array.get([0, 0, 1]) == 2 and array.get([2, 0, 0]) == 3
+  expect array.get([0, 0, 2]) is none and array.get([0, 1, 0]) is none
+  expect array.get([2, 0, -1]) is none and array.get([0, 0, Int.max_value()]) is none
+  expect array.get([0, 0]) is none and array.get([0, 0, 0, 0]) is none
+  expect Jagged.scalar(7).get([]) == 7
+}
+
+test "refusals say what would have been accepted" {
+  expect "{BadDepth { depth: 4, lowest: 1, highest: 2 }}"
+    == "depth 4 can't be used: it has to be from 1 to 2"
+  expect "{BadDepth { depth: 1, lowest: 1, highest: 0 }}"
+    == "depth 1 can't be used: the array is too shallow"
+  expect "{BadOffsets { depth: 2, position: 5 }}"
+    == "offset 5 at depth 2 is wrong: offsets run from 0 up to the number of items"
+}

@@ -1,0 +1,31 @@
+// The reasons for which a call on a jagged array can be refused.
+
+// The call works only at depths from lowest to highest, in an array like the one that it was given.
+// If the array is too shallow for the call, highest is less than lowest.
+pub data BadDepth { depth: Int, lowest: Int, highest: Int }
+
+BadDepth is Shown {
+  fn text(self) -> LogLine {
+    if @highest < @lowest {
+      return "depth {@depth} can't be used: the array is too shallow"
+    }
+
+    "depth {@depth} can't be used: it has to be from {@lowest} to {@highest}"
+  }
+}
+
+pub fn check_depth(depth: Int, lowest: Int, highest: Int) fails BadDepth {
+  claim succeeds == (lowest <= depth <= highest)
+
+  if not (lowest <= depth <= highest) { fail BadDepth { depth, lowest, highest } }
+}
+
+// The offsets for the lists at this depth are wrong at this position. They have to start at 0,
+// never fall, and end at the number of items one level down.
+pub data BadOffsets { depth: Int, position: Int }
+
+BadOffsets is Shown {
+  fn text(self) -> LogLine {
+    "offset {@position} at depth {@depth} is wrong: offsets run from 0 up to the number of items"
+  }
+}

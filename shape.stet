@@ -1,0 +1,106 @@
+// How a jagged array's lists are nested, apart from the values that they hold.
+//
+// The whole array is the one item at depth 0, and the items of a list at depth d are at depth
+// d + 1. The items at each depth are numbered in reading order, and that number is their index.
+
+must only panic explicitly
+
+import ./level { Level, are_offsets, find_bad_offset }
+import ./refusals { BadOffsets }
+
+// levels[d] has the lists at depth d. Storing the outermost list like any other means that no
+// operation needs a special case for it.
+pub type Shape { pub readonly levels: List<Level> }
+  claim fit_together(@levels)
+
+// Each level has one list for each item of the level above.
+pub spec fn fit_together(levels: [Level]) -> Bool {
+  every depth in 0..levels.size {
+    levels[depth].list_count() == if depth == 0 { 1 } else { levels[depth - 1].item_count() }
+  }
+}
+
+// Returns the shape of one value that isn't in a list.
+pub fn Shape.scalar() -> Shape { Shape { levels: [] } }
+
+// Takes the offsets of each level below the outermost list, and checks them.
+pub fn Shape.from_offsets(offsets: [List<Int>], value_count: Size) -> Shape fails BadOffsets {
+  claim succeeds == every at in 0..offsets.size { is_sound(offsets, at, value_count) }
+  claim if succeeds {
+    result.depth() == offsets.size + 1 and result.value_count() == value_count
+  }
+
+  claim if succeeds {
+    every at, given in offsets { result.levels[at + 1].offsets == given }
+  }
+
+  for at, given in offsets {
+    if find_bad_offset(given) is some(position) { fail BadOffsets { depth: at + 1, position } }
+  }
+
+  var levels: List<Level> = [Level.single(count_described(offsets, 0, value_count))]
+  for at, given in offsets {
+    invariant levels.size == at + 1 and fit_together(levels)
+    invariant levels[at].item_count() == count_described(offsets, at, value_count)
+    invariant every k in 0..at {
+      levels[k + 1].offsets == offsets[k] and is_sound(offsets, k, value_count)
+    }
+
+    if given[given.size - 1] != count_described(offsets, at + 1, value_count) {
+      fail BadOffsets { depth: at + 1, position: given.size - 1 }
+    }
+
+    levels.push(Level(given))
+  }
+
+  Shape { levels }
+}
+
+// Returns how many lists offsets[at] describes. After the last of them come the values.
+fn count_described(offsets: [List<Int>], at: Size, value_count: Size) -> Int {
+  if at < offsets.size { offsets[at].size - 1 } else { value_count }
+}
+
+// Whether offsets[at] shares out exactly the items one level down.
+pub spec fn is_sound(offsets: [List<Int>], at: Int, value_count: Int) -> Bool {
+  require 0 <= at < offsets.size
+
+  below = if at + 1 < offsets.size { offsets[at + 1].size - 1 } else { value_count }
+  are_offsets(offsets[at]) and offsets[at].last() == below
+}
+
+pub fn Shape.depth(self) -> Int { @levels.size }
+
+// Returns the number of items at a depth.
+pub fn Shape.count_at(self, depth: Int) -> Int {
+  require 0 <= depth <= @depth()
+
+  if depth == 0 { 1 } else { @levels[depth - 1].item_count() }
+}
+
+pub fn Shape.value_count(self) -> Int { @count_at(@depth()) }
+
+// Returns this shape with a list in place of each value.
+pub fn Shape.deepened(self, take level: Level) -> Shape {
+  require level.list_count() == @value_count()
+  claim result.levels == @levels + [old level]
+
+  Shape { levels: @levels + [level] }
+}
+
+// Returns the index of the item that a path leads to, which is at depth path.size.
+pub fn Shape.locate(self, path: [Int]) -> Int? {
+  claim if result is some(index) { path.size <= @depth() and 0 <= index < @count_at(path.size) }
+
+  if path.size > @depth() { return none }
+  var index = 0
+  for depth, position in path {
+    invariant 0 <= index < @count_at(depth)
+
+    level = @levels[depth]
+    if not (0 <= position < level.size_of(index)) { return none }
+    index = level.offsets[index] + position
+  }
+
+  index
+}
