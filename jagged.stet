@@ -7,9 +7,11 @@
 
 pub module
 
+part views
+
 must only panic explicitly
 
-import ./level { Level, are_offsets }
+import ./level { Level, Span }
 import ./refusals { check_depth }
 import ./shape { Shape }
 

@@ -54,3 +54,22 @@ pub fn Level.holder_of(self, item: Int) -> Int {
 
   @offsets.partition_point(offset => offset <= item) - 1
 }
+
+// The items at one depth whose indexes are from start up to end.
+pub data Span { start: Int, end: Int }
+
+pub fn Span.one(index: Int) -> Span {
+  require index < Int.max_value()
+
+  Span { start: index, end: index + 1 }
+}
+
+pub fn Span.is_within(self, count: Int) -> Bool { 0 <= @start <= @end <= count }
+
+// Returns the items that a span of lists holds.
+pub fn Level.contents(self, lists: Span) -> Span {
+  require lists.is_within(@list_count())
+  claim result.is_within(@item_count())
+
+  Span { start: @offsets[lists.start], end: @offsets[lists.end] }
+}

@@ -5,7 +5,7 @@
 
 must only panic explicitly
 
-import ./level { Level, are_offsets, find_bad_offset }
+import ./level { Level, Span, are_offsets, find_bad_offset }
 import ./refusals { BadOffsets }
 
 // levels[d] has the lists at depth d. Storing the outermost list like any other means that no
@@ -103,4 +103,37 @@ pub fn Shape.locate(self, path: [Int]) -> Int? {
   }
 
   index
+}
+
+// Returns the path that leads to an item.
+pub fn Shape.path_of(self, depth: Int, index: Int) -> List<Int> {
+  require 0 <= depth <= @depth(), 0 <= index < @count_at(depth)
+  claim result.size == depth
+
+  var path = List.filled(depth, 0), item = index
+  for above in reverse 0..depth {
+    invariant 0 <= item < @count_at(above)
+
+    level = @levels[above]
+    holder = level.holder_of(item)
+    path[above] = item - level.offsets[holder]
+    item = holder
+  }
+
+  path
+}
+
+// Returns the values that are under an item.
+pub fn Shape.values_under(self, depth: Int, index: Int) -> Span {
+  require 0 <= depth <= @depth(), 0 <= index < @count_at(depth)
+  claim result.is_within(@value_count())
+
+  var span = Span.one(index)
+  for below in depth..@depth() {
+    invariant span.is_within(@count_at(below))
+
+    span = @levels[below].contents(span)
+  }
+
+  span
 }

@@ -1,0 +1,75 @@
+// A slow, obvious version of the package, on a tree of ordinary lists. It's written from the spec,
+// and only to_array calls the real code.
+import random
+import ../jagged { Jagged }
+
+pub type Tree = value(Int) | list(List<Tree>)
+
+pub fn Tree.items(self) -> List<Tree> {
+  :list(items) = self else panic("a value has no items")
+  items
+}
+
+pub fn Tree.number(self) -> Int {
+  :value(number) = self else panic("a list isn't a number")
+  number
+}
+
+pub fn Tree.values(self) -> List<Int> {
+  match self {
+    :value(number) => [number]
+    :list(items) => items.flat_map(item => item.values())
+  }
+}
+
+pub fn Tree.printed(self) -> Text {
+  match self {
+    :value(number) => "{number}"
+    :list(items) => "[{items.map(item => item.printed()).join(", ")}]"
+  }
+}
+
+// Returns the paths of all the items at a depth, in reading order.
+pub fn Tree.paths(self, depth: Int) -> List<List<Int>> {
+  if depth == 0 { return [[]] }
+  var paths = List<List<Int>>()
+  for position, item in @items() {
+    for rest in item.paths(depth - 1) { paths.push([position].list() + rest) }
+  }
+
+  paths
+}
+
+pub fn Tree.at(self, path: [Int]) -> Tree {
+  if path.is_empty() { self } else { @items()[path[0]].at(path[1..]) }
+}
+
+// A tree needs to be told its depth, since one with no values doesn't show it.
+pub fn Tree.to_array(self, depth: Int) -> Jagged<Int> {
+  if depth == 0 { return Jagged.scalar(@number()) }
+  var items = @items(), levels = List<List<Int>>()
+  for _ in 1..depth {
+    var offsets: List<Int> = [0], below = List<Tree>()
+    for item in items {
+      below.append(item.items())
+      offsets.push(below.size)
+    }
+
+    levels.push(offsets)
+    items = below
+  }
+
+  Jagged.from_offsets(items.map(item => item.number()), levels) catch e { panic("{e}") }
+}
+
+// A quarter of the lists are empty, and the values are few enough that they often tie.
+pub fn random_tree(edit rng: random.Rng, depth: Int) -> Tree {
+  if depth == 0 { return :value(rng.below(20)) }
+  :list(List.filled_by(rng.below(4), _ => random_tree(edit rng, depth - 1)))
+}
+
+// Returns a few trees of each depth from 0 to 5, each with its depth.
+pub fn samples(seed: u64) -> List<(Tree, Int)> {
+  var rng = random.new(seed)
+  List.filled_by(18, number => (random_tree(edit rng, number % 6), number % 6))
+}
