@@ -7,7 +7,7 @@
 
 pub module
 
-part views
+part views, nesting
 
 must only panic explicitly
 
@@ -82,4 +82,11 @@ pub fn Jagged.get(self, path: [Int]) -> read T? {
 
   if path.size != @depth() { return none }
   @values[try @shape.locate(path)]
+}
+
+// Replaces each value, and leaves every list where it was.
+pub fn Jagged.map<T: Owned, U: Owned, E>(self, change: fn(T) -> U fails E) -> Jagged<U> fails E {
+  claim if succeeds { result.shape == @shape }
+
+  Jagged { shape: @shape, values: @values.map(change) }
 }

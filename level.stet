@@ -73,3 +73,19 @@ pub fn Level.contents(self, lists: Span) -> Span {
 
   Span { start: @offsets[lists.start], end: @offsets[lists.end] }
 }
+
+// Returns these lists with each of their items replaced by its contents in the level below.
+pub fn Level.merged(self, below: Level) -> Level {
+  require below.list_count() == @item_count()
+  claim result.offsets.size == @offsets.size
+  claim every at, offset in @offsets { result.offsets[at] == below.offsets[offset] }
+
+  Level(@offsets.map(offset => below.offsets[offset]))
+}
+
+pub fn Level.sizes(self) -> List<Int> {
+  claim result.size == @list_count()
+  claim every list, size in result { size == @offsets[list + 1] - @offsets[list] }
+
+  List.filled_by(@list_count(), list => @size_of(list))
+}

@@ -137,3 +137,22 @@ pub fn Shape.values_under(self, depth: Int, index: Int) -> Span {
 
   span
 }
+
+// Returns the shape that's left if the items at a depth are taken as values.
+pub fn Shape.down_to(self, depth: Int) -> Shape {
+  require 0 <= depth <= @depth()
+  claim result.levels == @levels[..depth]
+
+  Shape { levels: copy @levels[..depth] }
+}
+
+// Returns this shape with each list at a depth replaced by its contents.
+pub fn Shape.flattened(self, depth: Int) -> Shape {
+  require 1 <= depth < @depth()
+  claim result.depth() == @depth() - 1 and result.value_count() == @value_count()
+
+  var levels = copy @levels
+  removed = levels.remove(depth)
+  levels[depth - 1] = levels[depth - 1].merged(removed)
+  Shape { levels }
+}

@@ -73,3 +73,11 @@ pub fn samples(seed: u64) -> List<(Tree, Int)> {
   var rng = random.new(seed)
   List.filled_by(18, number => (random_tree(edit rng, number % 6), number % 6))
 }
+
+// Replaces each item at a depth by what a function makes of it.
+pub fn Tree.changed_at(self, depth: Int, change: fn(Tree) -> Tree) -> Tree {
+  if depth == 0 { return change(self) }
+  var items = List<Tree>()
+  for item in @items() { items.push(item.changed_at(depth - 1, change)) }
+  :list(items)
+}

@@ -1,0 +1,22 @@
+// Calls that remove or add a level of lists, and leave the values as they are.
+
+part of jagged
+
+// Replaces each list at a depth by its contents, which makes the array one level shallower.
+pub fn Jagged.flatten<T: Owned + Copy>(self, depth: Int) -> Jagged<T> fails BadDepth {
+  claim succeeds == (1 <= depth < @depth())
+  claim if succeeds {
+    result.depth() == @depth() - 1 and identical(result.values, @values)
+  }
+
+  check_depth(depth, 1, @depth() - 1)
+  Jagged { shape: @shape.flattened(depth), values: @values }
+}
+
+// Replaces each list at a depth by the number of items that are directly in it.
+pub fn Jagged.counts(self, depth: Int) -> Jagged<Int> fails BadDepth {
+  claim succeeds == (0 <= depth < @depth())
+
+  check_depth(depth, 0, @depth() - 1)
+  Jagged { shape: @shape.down_to(depth), values: @shape.levels[depth].sizes() }
+}
