@@ -7,7 +7,7 @@
 
 pub module
 
-part views, nesting
+part views, nesting, combining
 
 must only panic explicitly
 
@@ -17,6 +17,7 @@ import ./shape { Shape }
 
 pub type BadDepth = refusals.BadDepth
 pub type BadOffsets = refusals.BadOffsets
+pub type Mismatch = refusals.Mismatch
 
 // All the values are at the same depth, and are kept in reading order.
 pub type Jagged<T: Owned> { shape: Shape, pub readonly values: List<T> }

@@ -89,3 +89,17 @@ pub fn Level.sizes(self) -> List<Int> {
 
   List.filled_by(@list_count(), list => @size_of(list))
 }
+
+// Returns how many lists, from the first up to a limit, have the same sizes in both levels.
+pub fn Level.matching_lists(self, other: Level, limit: Int) -> Int {
+  require 0 <= limit <= @list_count(), limit <= other.list_count()
+  claim 0 <= result <= limit
+  claim every at in 0..=result { @offsets[at] == other.offsets[at] }
+  claim result == limit or @offsets[result + 1] != other.offsets[result + 1]
+
+  for list in 0..limit {
+    if @offsets[list + 1] != other.offsets[list + 1] { return list }
+  }
+
+  limit
+}

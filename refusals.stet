@@ -29,3 +29,13 @@ BadOffsets is Shown {
     "offset {@position} at depth {@depth} is wrong: offsets run from 0 up to the number of items"
   }
 }
+
+// Two arrays each have a list at this path, with these sizes. No list before it in reading order
+// differs. Left is the array that the method was called on, and right is its argument.
+pub data Mismatch { path: List<Int>, left_size: Int, right_size: Int }
+
+Mismatch is Shown {
+  fn text(self) -> LogLine {
+    "the lists at path {@path} differ in size: {@left_size} on the left, {@right_size} on the right"
+  }
+}

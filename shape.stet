@@ -6,7 +6,7 @@
 must only panic explicitly
 
 import ./level { Level, Span, are_offsets, find_bad_offset }
-import ./refusals { BadOffsets }
+import ./refusals { BadOffsets, Mismatch }
 
 // levels[d] has the lists at depth d. Storing the outermost list like any other means that no
 // operation needs a special case for it.
@@ -155,4 +155,41 @@ pub fn Shape.flattened(self, depth: Int) -> Shape {
   removed = levels.remove(depth)
   levels[depth - 1] = levels[depth - 1].merged(removed)
   Shape { levels }
+}
+
+// Whether the levels that both shapes have are the same.
+pub spec fn Shape.matches(self, other: Shape) -> Bool {
+  every depth in 0..min(@depth(), other.depth()) { @levels[depth] == other.levels[depth] }
+}
+
+// Compares the levels that both shapes have, and returns their first difference in reading order.
+pub fn Shape.first_mismatch(self, other: Shape) -> Mismatch? {
+  claim (result is none) == @matches(other)
+
+  // A deeper difference comes first if it's under an earlier list, so the search goes on down after
+  // it finds one. `limit` counts the lists at this depth that come before what's been found.
+  var found: (Int, Int)? = none, limit = 1
+  for depth in 0..min(@depth(), other.depth()) {
+    invariant 0 <= limit <= @count_at(depth) and limit <= other.count_at(depth)
+    invariant if found is some((at, list)) {
+      0 <= at < depth
+        and 0 <= list < min(@count_at(at), other.count_at(at))
+        and @levels[at] != other.levels[at]
+    } else {
+      limit == @count_at(depth)
+        and limit == other.count_at(depth)
+        and every above in 0..depth { @levels[above] == other.levels[above] }
+    }
+
+    matching = @levels[depth].matching_lists(other.levels[depth], limit)
+    if matching < limit { found = (depth, matching) }
+    limit = @levels[depth].offsets[matching]
+  }
+
+  (depth, list) = try found
+  Mismatch {
+    path: @path_of(depth, list),
+    left_size: @levels[depth].size_of(list),
+    right_size: other.levels[depth].size_of(list),
+  }
 }

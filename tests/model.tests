@@ -1,7 +1,7 @@
 // A slow, obvious version of the package, on a tree of ordinary lists. It's written from the spec,
 // and only to_array calls the real code.
 import random
-import ../jagged { Jagged }
+import ../jagged { Jagged, Mismatch }
 
 pub type Tree = value(Int) | list(List<Tree>)
 
@@ -80,4 +80,28 @@ pub fn Tree.changed_at(self, depth: Int, change: fn(Tree) -> Tree) -> Tree {
   var items = List<Tree>()
   for item in @items() { items.push(item.changed_at(depth - 1, change)) }
   :list(items)
+}
+
+// Walks both trees in reading order, until either reaches its values.
+pub fn Tree.first_mismatch(self, other: Tree) -> Mismatch? {
+  :list(left) = self else return none
+  :list(right) = other else return none
+  if left.size != right.size {
+    return Mismatch { path: [], left_size: left.size, right_size: right.size }
+  }
+
+  for position in 0..left.size {
+    if left[position].first_mismatch(right[position]) is some(inner) {
+      return Mismatch { ..inner, path: [position].list() + inner.path }
+    }
+  }
+
+  none
+}
+
+// Returns a tree of the given depth with new values. It follows this one's lists as far as they go,
+// except that about one in `odds` gets a random list in its place.
+pub fn Tree.lookalike(self, edit rng: random.Rng, depth: Int, odds: Int) -> Tree {
+  if depth == 0 or self is :value(_) or rng.below(odds) == 0 { return random_tree(edit rng, depth) }
+  :list(@items().map(item => item.lookalike(edit rng, depth - 1, odds)))
 }

@@ -1,0 +1,52 @@
+import random
+import ../jagged { Jagged, Mismatch }
+import ./model { samples }
+
+fn three_deep(take lists: List<List<List<Int>>>) -> Jagged<Int> {
+  Jagged.from_lists(lists).expand(values => values)
+}
+
+test "the same values in other lists don't match" {
+  left = Jagged<Int>.from_lists([[1], [2, 3], []])
+  right = Jagged<Int>.from_lists([[1], [2], [3]])
+  expect left.check_match(right) fails Mismatch { path: [1], left_size: 2, right_size: 1 }
+}
+
+test "outermost lists of different sizes differ at the empty path" {
+  left = Jagged<Int>.from_list([1])
+  right = Jagged<Int>.from_lists([[1], []])
+  expect left.check_match(right) fails Mismatch { path: [], left_size: 1, right_size: 2 }
+}
+
+test "a deep difference is first if it's under an earlier list" {
+  left = three_deep([[[1], [2]], [[3]]])
+  right = three_deep([[[1], []], [[3], [4]]])
+  expect left.check_match(right) fails Mismatch { path: [0, 1], left_size: 1, right_size: 0 }
+}
+
+test "a list's own size comes before any difference inside it" {
+  left = three_deep([[[1]]])
+  right = three_deep([[[], [2]]])
+  expect left.check_match(right) fails Mismatch { path: [0], left_size: 1, right_size: 2 }
+}
+
+test "a mismatch names its path and both sizes" {
+  expect "{Mismatch { path: [0, 1], left_size: 1, right_size: 0 }}"
+    == "the lists at path [0, 1] differ in size: 1 on the left, 0 on the right"
+}
+
+test "the first mismatch is the model's" (seed: u64) {
+  var rng = random.new(seed)
+  for (left, left_depth) in samples(seed) {
+    for right_depth in 0..=5 {
+      right = left.lookalike(edit rng, right_depth, odds: 6)
+      left_array = left.to_array(left_depth)
+      right_array = right.to_array(right_depth)
+      if left.first_mismatch(right) is some(expected) {
+        expect left_array.check_match(right_array) fails mismatch and mismatch == expected
+      } else {
+        expect left_array.check_match(right_array) succeeds
+      }
+    }
+  }
+}
