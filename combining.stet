@@ -8,3 +8,62 @@ pub fn Jagged.check_match<T: Owned, U: Owned>(self, other: Jagged<U>) fails Mism
 
   if @shape.first_mismatch(other.shape) is some(mismatch) { fail mismatch }
 }
+
+// Makes a value from each pair, with this array's value first. If one array is shallower, each of
+// its values is paired with every value under the same path in the other. The result has the shape
+// of the deeper array.
+pub fn Jagged.combine<T: Owned, U: Owned, V: Owned, E>(
+  self,
+  other: Jagged<U>,
+  pair: fn(T, U) -> V fails E,
+) -> Jagged<V> fails Mismatch | E {
+  claim if succeeds { @shape.matches(other.shape) }
+  claim if E is nothing { succeeds == @shape.matches(other.shape) }
+  claim if succeeds {
+    result.shape == if @depth() <= other.depth() { other.shape } else { @shape }
+  }
+
+  @check_match(other)
+  if @depth() < other.depth() { return spread(self, other, pair) }
+  if @depth() > other.depth() {
+    return spread(other, self, (right, left) => pair(left, right))
+  }
+
+  values = List.filled_by(@values.size, index => pair(@values[index], other.values[index]))
+  Jagged { shape: other.shape, values }
+}
+
+// Returns an array with the shape of a deeper one, in which each value of this array is repeated
+// for every value under the same path there.
+pub fn Jagged.broadcast_to<T: Owned + Copy, U: Owned>(self, deeper: Jagged<U>) -> Jagged<T>
+    fails BadDepth | Mismatch {
+  claim succeeds == (@depth() <= deeper.depth() and @shape.matches(deeper.shape))
+  claim if succeeds { result.shape == deeper.shape }
+
+  check_depth(@depth(), 0, deeper.depth())
+  @combine(deeper, (value, _) => value)
+}
+
+fn spread<T: Owned, U: Owned, V: Owned, E>(
+  shallow: Jagged<T>,
+  deep: Jagged<U>,
+  pair: fn(T, U) -> V fails E,
+) -> Jagged<V> fails E {
+  proved require shallow.depth() < deep.depth() and shallow.shape.matches(deep.shape)
+  claim if succeeds { result.shape == deep.shape }
+
+  offsets = deep.shape.values_by_list(shallow.depth()).offsets
+  var values = List<V>()
+  values.reserve(deep.values.size)
+  for list, spread_value in shallow.values {
+    invariant values.size == offsets[list]
+
+    for index in offsets[list]..offsets[list + 1] {
+      invariant values.size == index
+
+      values.push(pair(spread_value, deep.values[index]))
+    }
+  }
+
+  Jagged { shape: deep.shape, values }
+}

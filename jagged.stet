@@ -9,8 +9,6 @@ pub module
 
 part views, nesting, combining
 
-must only panic explicitly
-
 import ./level { Level, Span }
 import ./refusals { check_depth }
 import ./shape { Shape }

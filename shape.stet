@@ -193,3 +193,19 @@ pub fn Shape.first_mismatch(self, other: Shape) -> Mismatch? {
     right_size: other.levels[depth].size_of(list),
   }
 }
+
+// Returns the lists at a depth as they would be if each held the values under it directly.
+pub fn Shape.values_by_list(self, depth: Int) -> Level {
+  require 0 <= depth < @depth()
+  claim result.list_count() == @count_at(depth) and result.item_count() == @value_count()
+
+  // Going up visits each offset once, where going down would visit each list at every level.
+  var level = @levels[@depth() - 1]
+  for above in reverse depth..@depth() - 1 {
+    invariant level.list_count() == @count_at(above) and level.item_count() == @value_count()
+
+    level = @levels[above].merged(level)
+  }
+
+  level
+}

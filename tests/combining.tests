@@ -1,5 +1,5 @@
 import random
-import ../jagged { Jagged, Mismatch }
+import ../jagged { BadDepth, Jagged, Mismatch }
 import ./model { samples }
 
 fn three_deep(take lists: List<List<List<Int>>>) -> Jagged<Int> {
@@ -46,6 +46,51 @@ test "the first mismatch is the model's" (seed: u64) {
         expect left_array.check_match(right_array) fails mismatch and mismatch == expected
       } else {
         expect left_array.check_match(right_array) succeeds
+      }
+    }
+  }
+}
+
+test "an order with no parcels doesn't pass its discount on to the next" {
+  prices = three_deep([[[100, 200], []], [], [[]], [[], [300]]])
+  discounts = Jagged<Int>.from_list([1, 2, 3, 4])
+  expect "{discounts.broadcast_to(prices)}" == "[[[1, 1], []], [], [[]], [[], [4]]]"
+  expect "{prices.combine(discounts, (price, off) => price - off)}"
+    == "[[[99, 199], []], [], [[]], [[], [296]]]"
+}
+
+test "broadcast_to never makes an array shallower" {
+  prices = three_deep([[[100]]])
+  expect prices.broadcast_to(Jagged<Int>.from_list([1])) fails BadDepth { depth: 3, .. }
+}
+
+test "a refused combination never calls its closure" {
+  left = Jagged<Int>.from_lists([[1], [2]])
+  right = Jagged<Int>.from_lists([[1], []])
+  expect left.combine(right, (a, b) => if a == b { panic("called") } else { a }) fails Mismatch {
+    path: [1],
+    ..,
+  }
+}
+
+test "combine and broadcast_to agree with the model" (seed: u64) {
+  var rng = random.new(seed)
+  for (left, left_depth) in samples(seed) {
+    for right_depth in 0..=5 {
+      right = left.lookalike(edit rng, right_depth, odds: 20)
+      left_array = left.to_array(left_depth)
+      right_array = right.to_array(right_depth)
+      if left.first_mismatch(right) is some(expected) {
+        expect left_array.combine(right_array, (a, _) => a) fails mismatch and mismatch == expected
+        continue
+      }
+
+      depth = max(left_depth, right_depth)
+      expect left_array.combine(right_array, (a, b) => 100 * a + b)
+        == left.combined(right, (a, b) => 100 * a + b).to_array(depth)
+      if left_depth <= right_depth {
+        expect left_array.broadcast_to(right_array)
+          == left.combined(right, (a, _) => a).to_array(depth)
       }
     }
   }

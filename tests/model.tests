@@ -105,3 +105,18 @@ pub fn Tree.lookalike(self, edit rng: random.Rng, depth: Int, odds: Int) -> Tree
   if depth == 0 or self is :value(_) or rng.below(odds) == 0 { return random_tree(edit rng, depth) }
   :list(@items().map(item => item.lookalike(edit rng, depth - 1, odds)))
 }
+
+// Combines two trees that match. Once one reaches a value, that goes on down the other.
+pub fn Tree.combined(self, other: Tree, pair: fn(Int, Int) -> Int) -> Tree {
+  var items = List<Tree>()
+  match (self, other) {
+    (:value(left), :value(right)) => return :value(pair(left, right))
+    (:value(_), :list(right)) => for item in right { items.push(@combined(item, pair)) }
+    (:list(left), :value(_)) => for item in left { items.push(item.combined(other, pair)) }
+    (:list(left), :list(right)) => for position, item in left {
+      items.push(item.combined(right[position], pair))
+    }
+  }
+
+  :list(items)
+}
