@@ -13,6 +13,7 @@ import ./level { Level, Span }
 import ./refusals { check_depth }
 import ./shape { Shape }
 
+pub type BadCount = refusals.BadCount
 pub type BadDepth = refusals.BadDepth
 pub type BadOffsets = refusals.BadOffsets
 pub type Mismatch = refusals.Mismatch

@@ -86,6 +86,8 @@ pub fn Level.merged(self, below: Level) -> Level {
 pub fn Level.sizes(self) -> List<Int> {
   claim result.size == @list_count()
   claim every list, size in result { size == @offsets[list + 1] - @offsets[list] }
+  claim result.all(size => size >= 0) and result.sum() == @item_count()
+  claim every at, offset in @offsets { offset == result[..at].sum() }
 
   List.filled_by(@list_count(), list => @size_of(list))
 }
@@ -102,4 +104,30 @@ pub fn Level.matching_lists(self, other: Level, limit: Int) -> Int {
   }
 
   limit
+}
+
+pub data BadSize { list: Int }
+
+// Returns the level whose lists have these sizes.
+pub fn Level.from_sizes(sizes: [Int]) -> Level fails BadSize {
+  claim succeeds == (sizes.all(size => size >= 0) and sizes.sum() <= Int.max_value())
+  claim if fails bad { 0 <= bad.list < sizes.size }
+  claim if succeeds { result.list_count() == sizes.size }
+  claim if succeeds {
+    every at, offset in result.offsets { offset == sizes[..at].sum() }
+  }
+
+  var offsets: List<Int> = [0], total = 0
+  offsets.reserve(sizes.size)
+  for list, size in sizes {
+    invariant offsets.size == list + 1 and are_offsets(offsets)
+    invariant total == offsets[list] and sizes[..list].all(done => done >= 0)
+    invariant every at, offset in offsets { offset == sizes[..at].sum() }
+
+    if size < 0 { fail BadSize { list } }
+    total = total.checked_add(size) else fail BadSize { list }
+    offsets.push(total)
+  }
+
+  Level(offsets)
 }

@@ -20,3 +20,14 @@ pub fn Jagged.counts(self, depth: Int) -> Jagged<Int> fails BadDepth {
   check_depth(depth, 0, @depth() - 1)
   Jagged { shape: @shape.down_to(depth), values: @shape.levels[depth].sizes() }
 }
+
+// Puts the items at the depth of `counts` into new lists of those sizes, which makes the array one
+// level deeper. This undoes flatten: array.flatten(depth).regroup(array.counts(depth)) is array.
+//
+// A group can't reach across two lists, so each list of counts has to add up to the size of the
+// list at the same path here. If it doesn't, the Mismatch has that sum as its right size.
+pub fn Jagged.regroup<T: Owned + Copy>(self, counts: Jagged<Int>) -> Jagged<T>
+    fails BadDepth | BadCount | Mismatch {
+  check_depth(counts.depth(), 1, @depth())
+  Jagged { shape: @shape.regrouped(counts.shape, counts.values), values: @values }
+}

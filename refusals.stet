@@ -39,3 +39,12 @@ Mismatch is Shown {
     "the lists at path {@path} differ in size: {@left_size} on the left, {@right_size} on the right"
   }
 }
+
+// The count at this path is negative, or takes the total of the counts past the largest Int.
+pub data BadCount { path: List<Int>, count: Int }
+
+BadCount is Shown {
+  fn text(self) -> LogLine {
+    "no list can have the count at path {@path}, which is {@count}"
+  }
+}

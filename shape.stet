@@ -6,7 +6,7 @@
 must only panic explicitly
 
 import ./level { Level, Span, are_offsets, find_bad_offset }
-import ./refusals { BadOffsets, Mismatch }
+import ./refusals { BadCount, BadOffsets, Mismatch }
 
 // levels[d] has the lists at depth d. Storing the outermost list like any other means that no
 // operation needs a special case for it.
@@ -150,6 +150,10 @@ pub fn Shape.down_to(self, depth: Int) -> Shape {
 pub fn Shape.flattened(self, depth: Int) -> Shape {
   require 1 <= depth < @depth()
   claim result.depth() == @depth() - 1 and result.value_count() == @value_count()
+  claim result.levels[..depth - 1] == @levels[..depth - 1]
+  claim result.levels[depth - 1].offsets
+    == @levels[depth - 1].offsets.map(offset => @levels[depth].offsets[offset])
+  claim result.levels[depth..] == @levels[depth + 1..]
 
   var levels = copy @levels
   removed = levels.remove(depth)
@@ -208,4 +212,22 @@ pub fn Shape.values_by_list(self, depth: Int) -> Level {
   }
 
   level
+}
+
+// Returns the shape that starts with `outer`, has lists of the given sizes below that, and gives
+// this shape when those lists are flattened.
+pub fn Shape.regrouped(self, outer: Shape, sizes: [Int]) -> Shape fails BadCount | Mismatch {
+  require 1 <= outer.depth() <= @depth(), sizes.size == outer.value_count()
+  claim if succeeds {
+    result.depth() == @depth() + 1 and result.value_count() == @value_count()
+  }
+
+  depth = outer.depth()
+  groups = Level.from_sizes(sizes) catch bad {
+    fail BadCount { path: outer.path_of(depth, bad.list), count: sizes[bad.list] }
+  }
+
+  grouped = outer.deepened(groups)
+  if @first_mismatch(grouped.flattened(depth)) is some(mismatch) { fail mismatch }
+  Shape { levels: grouped.levels + @levels[depth..] }
 }

@@ -1,4 +1,4 @@
-import ../jagged { BadDepth, Jagged }
+import ../jagged { BadCount, BadDepth, Jagged, Mismatch }
 import ./model { Tree, samples }
 
 fn orders() -> Jagged<Int> {
@@ -39,4 +39,44 @@ test "expand agrees with the model" (seed: u64) {
     deeper = tree.changed_at(depth, value => :list(List.filled(value.number() % 3, value)))
     expect tree.to_array(depth).expand(n => List.filled(n % 3, n)) == deeper.to_array(depth + 1)
   }
+}
+
+test "regrouping by a level's counts undoes flattening it" (seed: u64) {
+  for (tree, depth) in samples(seed) {
+    array = tree.to_array(depth)
+    for at in 1..depth { expect array.flatten(at).regroup(array.counts(at)) == array }
+  }
+}
+
+test "the counts say which list an empty group belongs to" {
+  flat = Jagged<Int>.from_lists([[], []])
+  expect "{flat.regroup(Jagged.from_lists([[0], []]))}" == "[[[]], []]"
+  expect "{flat.regroup(Jagged.from_lists([[], [0]]))}" == "[[], [[]]]"
+}
+
+test "new counts can group values or whole lists" {
+  flat = Jagged<Int>.from_lists([[1, 2, 3], [], [4]])
+  expect "{flat.regroup(Jagged.from_list([1, 0, 2]))}" == "[[[1, 2, 3]], [], [[], [4]]]"
+  expect "{flat.regroup(Jagged.from_lists([[1, 2], [], [1]]))}" == "[[[1], [2, 3]], [], [[4]]]"
+}
+
+test "counts with the right total are refused if a group would reach across two lists" {
+  flat = Jagged<Int>.from_lists([[1], [2, 3], [4]])
+  expect flat.regroup(Jagged.from_lists([[1], [1, 2], []])) fails Mismatch {
+    path: [1],
+    left_size: 2,
+    right_size: 3,
+  }
+}
+
+test "counts that no lists could have are refused" {
+  flat = Jagged<Int>.from_list([1, 2])
+  huge = Int.max_value()
+  expect flat.regroup(Jagged.from_list([3, -1])) fails BadCount { path: [1], count: -1 }
+  expect flat.regroup(Jagged.from_list([huge, huge, 4])) fails BadCount { path: [1], .. }
+  expect flat.regroup(Jagged.from_list([huge])) fails Mismatch { path: [], left_size: 2, .. }
+  expect flat.regroup(Jagged.scalar(2)) fails BadDepth { depth: 0, lowest: 1, highest: 1 }
+  expect flat.regroup(Jagged.from_lists([[1], [1]])) fails BadDepth { depth: 2, .. }
+  expect "{BadCount { path: [1], count: -1 }}"
+    == "no list can have the count at path [1], which is -1"
 }
