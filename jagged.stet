@@ -90,3 +90,26 @@ pub fn Jagged.map<T: Owned, U: Owned, E>(self, change: fn(T) -> U fails E) -> Ja
 
   Jagged { shape: @shape, values: @values.map(change) }
 }
+
+// Replaces each list at a depth by one value, made from all the values under it. A list with no
+// values keeps its place, and `summarize` is given an empty slice for it.
+pub fn Jagged.reduce<T: Owned, U: Owned, E>(
+  self,
+  depth: Int,
+  summarize: fn([T]) -> U fails E,
+) -> Jagged<U> fails BadDepth | E {
+  claim if E is nothing { succeeds == (0 <= depth < @depth()) }
+  claim if succeeds { result.shape.levels == @shape.levels[..depth] }
+
+  check_depth(depth, 0, @depth() - 1)
+  lists = @shape.values_by_list(depth)
+  values = List.filled_by(lists.list_count(), list => summarize(items_of(lists, list, @values)))
+  Jagged { shape: @shape.down_to(depth), values }
+}
+
+// Returns the items that one of a level's lists holds.
+fn items_of<T: Owned>(level: Level, list: Int, items: [T]) -> [T] {
+  from items
+
+  items[level.offsets[list]..level.offsets[list + 1]]
+}

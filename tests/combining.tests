@@ -1,10 +1,6 @@
 import random
 import ../jagged { BadDepth, Jagged, Mismatch }
-import ./model { samples }
-
-fn three_deep(take lists: List<List<List<Int>>>) -> Jagged<Int> {
-  Jagged.from_lists(lists).expand(values => values)
-}
+import ./model { samples, three_deep }
 
 test "the same values in other lists don't match" {
   left = Jagged<Int>.from_lists([[1], [2, 3], []])

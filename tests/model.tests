@@ -1,5 +1,5 @@
 // A slow, obvious version of the package, on a tree of ordinary lists. It's written from the spec,
-// and only to_array calls the real code.
+// and calls the real code only to build arrays.
 import random
 import ../jagged { Jagged, Mismatch }
 
@@ -119,4 +119,9 @@ pub fn Tree.combined(self, other: Tree, pair: fn(Int, Int) -> Int) -> Tree {
   }
 
   :list(items)
+}
+
+// Returns an array of depth 3.
+pub fn three_deep(take lists: List<List<List<Int>>>) -> Jagged<Int> {
+  Jagged.from_lists(lists).expand(values => values)
 }
