@@ -7,9 +7,9 @@
 
 pub module
 
-part views, nesting, combining
+part views, nesting, combining, filtering
 
-import ./level { Level, Span }
+import ./level { Level, Span, are_offsets }
 import ./refusals { check_depth }
 import ./shape { Shape }
 
@@ -112,4 +112,40 @@ fn items_of<T: Owned>(level: Level, list: Int, items: [T]) -> [T] {
   from items
 
   items[level.offsets[list]..level.offsets[list + 1]]
+}
+
+// Returns the level whose lists hold the values. An array of depth 0 has none.
+fn Jagged.innermost_level(self) -> read Level fails BadDepth {
+  if @depth() == 0 { fail BadDepth { depth: 0, lowest: 1, highest: 0 } }
+  @shape.levels[@depth() - 1]
+}
+
+// Returns this array with new contents in its innermost lists.
+fn Jagged.with_innermost(self, take lists: Level, take values: List<T>) -> Jagged<T> {
+  proved require lists.item_count() == values.size
+
+  Jagged { shape: @shape.down_to(@depth() - 1).deepened(lists), values }
+}
+
+// The claims are written in terms of these definitions, which are never compiled.
+
+// Whether both arrays have lists at exactly the same paths. Only the number of values in an
+// innermost list may differ.
+pub spec fn Jagged.has_lists_of(self, other: Jagged<T>) -> Bool {
+  @depth() == other.depth()
+    and every depth in 0..@depth() - 1 { @shape.levels[depth] == other.shape.levels[depth] }
+}
+
+pub spec fn Jagged.innermost_count(self) -> Int {
+  require @depth() >= 1
+
+  @shape.count_at(@depth() - 1)
+}
+
+// The values in one of the innermost lists.
+pub spec fn Jagged.innermost(self, list: Int) -> [T] {
+  require @depth() >= 1 and 0 <= list < @innermost_count()
+
+  offsets = @shape.levels[@depth() - 1].offsets
+  @values[offsets[list]..offsets[list + 1]]
 }

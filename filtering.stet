@@ -1,0 +1,41 @@
+// Calls that drop items. What's kept stays in its own list, in the order that it had.
+
+part of jagged
+
+// Keeps the values that pass a test. Every list keeps its place, even if it ends up empty.
+pub fn Jagged.filter_values<T: Owned + Copy, E>(self, keep: fn(T) -> Bool fails E) -> Jagged<T>
+    fails BadDepth | E {
+  claim if E is nothing { succeeds == (@depth() >= 1) }
+  claim if succeeds { result.has_lists_of(self) }
+  claim if E is nothing and succeeds {
+    every list in 0..@innermost_count() {
+      identical(result.innermost(list), @innermost(list).filter(keep))
+    }
+  }
+
+  lists = @innermost_level()
+  var values = List<T>(), offsets: List<Int> = [0]
+  offsets.reserve(lists.list_count())
+  for list in 0..lists.list_count() {
+    invariant offsets.size == list + 1 and are_offsets(offsets) and offsets[list] == values.size
+    invariant if E is nothing {
+      every done in 0..list {
+        identical(values[offsets[done]..offsets[done + 1]], @innermost(done).filter(keep))
+      }
+    }
+
+    spec before = values
+    for at, value in items_of(lists, list, @values) {
+      invariant values.size >= before.size
+      invariant if E is nothing {
+        identical(values, before + @innermost(list)[..at].filter(keep))
+      }
+
+      if keep(value) { values.push(value) }
+    }
+
+    offsets.push(values.size)
+  }
+
+  @with_innermost(Level(offsets), values)
+}
