@@ -39,3 +39,39 @@ pub fn Jagged.filter_values<T: Owned + Copy, E>(self, keep: fn(T) -> Bool fails 
 
   @with_innermost(Level(offsets), values)
 }
+
+// Keeps the lists at a depth that pass a test, with all that they hold.
+pub fn Jagged.filter_lists<T: Owned + Copy, E>(
+  self,
+  depth: Int,
+  keep: fn(ListView<T>) -> Bool fails E,
+) -> Jagged<T> fails BadDepth | E {
+  claim if E is nothing { succeeds == (1 <= depth < @depth()) }
+
+  check_depth(depth, 1, @depth() - 1)
+  @kept(depth, @map_views(depth, keep))
+}
+
+// Keeps the items whose paths are true in a mask. The mask's depth says which items those are.
+pub fn Jagged.select<T: Owned + Copy>(self, mask: Jagged<Bool>) -> Jagged<T>
+    fails BadDepth | Mismatch {
+  claim succeeds == (1 <= mask.depth() <= @depth() and @shape.matches(mask.shape))
+
+  check_depth(mask.depth(), 1, @depth())
+  @check_match(mask)
+  @kept(mask.depth(), mask.values)
+}
+
+fn Jagged.kept<T: Owned + Copy>(self, depth: Int, is_kept: [Bool]) -> Jagged<T> {
+  holders = @shape.levels[depth - 1]
+  var picks = Picks(holders.item_count()), offsets: List<Int> = [0]
+  for holder in 0..holders.list_count() {
+    for item in holders.offsets[holder]..holders.offsets[holder + 1] {
+      if is_kept[item] { picks.add(Span.one(item)) }
+    }
+
+    offsets.push(picks.count)
+  }
+
+  @picked(depth, Level(offsets), picks)
+}

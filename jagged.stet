@@ -10,6 +10,7 @@ pub module
 part views, nesting, combining, filtering
 
 import ./level { Level, Span, are_offsets }
+import ./picks { Picks }
 import ./refusals { check_depth }
 import ./shape { Shape }
 
@@ -125,6 +126,12 @@ fn Jagged.with_innermost(self, take lists: Level, take values: List<T>) -> Jagge
   proved require lists.item_count() == values.size
 
   Jagged { shape: @shape.down_to(@depth() - 1).deepened(lists), values }
+}
+
+// Returns an array with only the picked items at a depth, which `holders` puts into lists.
+fn Jagged.picked<T: Owned + Copy>(self, depth: Int, holders: Level, picks: Picks) -> Jagged<T> {
+  (shape, values) = @shape.picked(depth, holders, picks)
+  Jagged { shape, values: values.of_values(@values) }
 }
 
 // The claims are written in terms of these definitions, which are never compiled.

@@ -6,6 +6,7 @@
 must only panic explicitly
 
 import ./level { Level, Span, are_offsets, find_bad_offset }
+import ./picks { Picks }
 import ./refusals { BadCount, BadOffsets, Mismatch }
 
 // levels[d] has the lists at depth d. Storing the outermost list like any other means that no
@@ -230,4 +231,28 @@ pub fn Shape.regrouped(self, outer: Shape, sizes: [Int]) -> Shape fails BadCount
   grouped = outer.deepened(groups)
   if @first_mismatch(grouped.flattened(depth)) is some(mismatch) { fail mismatch }
   Shape { levels: grouped.levels + @levels[depth..] }
+}
+
+// Returns the shape that has only the picked items at a depth, and the values that are under those.
+// `holders` shares the picked items out among the lists one level up.
+pub fn Shape.picked(self, depth: Int, holders: Level, picks: Picks) -> (Shape, Picks) {
+  require 1 <= depth <= @depth(), picks.available == @count_at(depth)
+  require holders.list_count() == @count_at(depth - 1), holders.item_count() == picks.count
+  claim result.0.depth() == @depth()
+    and result.0.levels[..depth] == @levels[..depth - 1] + [holders]
+  claim result.1.available == @value_count() and result.1.count == result.0.value_count()
+
+  var levels = copy @levels[..depth - 1], items = picks
+  levels.push(holders)
+  for below in depth..@depth() {
+    invariant levels.size == below and fit_together(levels)
+    invariant levels[..depth] == @levels[..depth - 1] + [holders]
+    invariant items.available == @count_at(below) and items.count == levels[below - 1].item_count()
+
+    (level, contents) = items.of_lists(@levels[below])
+    levels.push(level)
+    items = contents
+  }
+
+  (Shape { levels }, items)
 }

@@ -20,6 +20,17 @@ pub fn Jagged.lists(self, depth: Int) -> List<ListView<T>> fails BadDepth {
   List.filled_by(@shape.count_at(depth), index => ListView { array: self, depth, index })
 }
 
+// Calls a function on each list at a depth, without holding all their views at once.
+fn Jagged.map_views<T: Owned, U: Owned, E>(
+  self,
+  depth: Int,
+  read_list: fn(ListView<T>) -> U fails E,
+) -> List<U> fails E {
+  require 0 <= depth < @depth()
+
+  List.filled_by(@shape.count_at(depth), index => read_list(ListView { array: self, depth, index }))
+}
+
 // Returns the number of items that are directly in the list.
 pub fn ListView.size(self) -> Int { @array.shape.levels[@depth].size_of(@index) }
 
