@@ -7,7 +7,7 @@
 
 pub module
 
-part views, nesting, combining, filtering
+part views, nesting, combining, filtering, sorting
 
 import ./level { Level, Span, are_offsets }
 import ./picks { Picks }

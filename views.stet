@@ -21,7 +21,7 @@ pub fn Jagged.lists(self, depth: Int) -> List<ListView<T>> fails BadDepth {
 }
 
 // Calls a function on each list at a depth, without holding all their views at once.
-fn Jagged.map_views<T: Owned, U: Owned, E>(
+fn Jagged.map_views<T: Owned, U, E>(
   self,
   depth: Int,
   read_list: fn(ListView<T>) -> U fails E,

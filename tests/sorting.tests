@@ -1,0 +1,51 @@
+import ../jagged { BadDepth, Jagged, Order }
+import ./model { Tree, samples, three_deep }
+
+test "values are sorted within their own lists, and empty lists keep their places" {
+  array = three_deep([[[], [9, 3, 5], [2, 1]], [], [[0], []]])
+  expect "{array.sort_values()}" == "[[[], [3, 5, 9], [1, 2]], [], [[0], []]]"
+  expect "{array.sort_values(:descending)}" == "[[[], [9, 5, 3], [2, 1]], [], [[0], []]]"
+  expect Jagged.scalar(1).sort_values() fails BadDepth { depth: 0, .. }
+}
+
+test "ties keep their order in both directions" {
+  words = Jagged<Text>.from_list(["to", "a", "be", "I"])
+  expect words.sort_values_by(word => word.size).values == ["a", "I", "to", "be"]
+  expect words.sort_values_by(word => word.size, :descending).values == ["to", "be", "a", "I"]
+}
+
+test "a NaN sorts as the largest number" {
+  numbers = Jagged<F64>.from_lists([[2.0, 0.0 / 0.0, 1.0]])
+  expect "{numbers.sort_values()}" == "[[1, 2, NaN]]"
+  expect "{numbers.sort_values(:descending)}" == "[[NaN, 2, 1]]"
+}
+
+test "a sorted list takes its contents along" {
+  array = three_deep([[[9, 1], [], [5]], [], [[0]]])
+  expect "{array.sort_lists_by(1, list => list.size())}" == "[[], [[0]], [[9, 1], [], [5]]]"
+  expect "{array.sort_lists_by(2, list => list.values())}" == "[[[], [5], [9, 1]], [], [[0]]]"
+  expect array.sort_lists_by(each(0, 3), _ => 0) fails BadDepth { lowest: 1, highest: 2, .. }
+}
+
+// There are only three keys, so most lists have ties.
+fn key_of(values: [Int]) -> Int { values.sum() % 3 }
+
+fn sorted_list(list: Tree, order: Order) -> Tree {
+  keys = if order is :ascending { [0, 1, 2] } else { [2, 1, 0] }
+  :list(keys.flat_map(key => list.items().filter(item => key_of(item.values()) == key)))
+}
+
+test "sorting at each depth agrees with the model" (seed: u64, order: Order) {
+  for (tree, depth) in samples(seed) {
+    array = tree.to_array(depth)
+    for at in 1..=depth {
+      sorted = if at == depth {
+        array.sort_values_by(value => key_of([value]), order)
+      } else {
+        array.sort_lists_by(at, list => key_of(list.values()), order)
+      }
+
+      expect sorted == tree.changed_at(at - 1, list => sorted_list(list, order)).to_array(depth)
+    }
+  }
+}
