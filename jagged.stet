@@ -7,7 +7,7 @@
 
 pub module
 
-part views, nesting, combining, filtering, sorting
+part views, nesting, combining, filtering, sorting, sizing
 
 import ./level { Level, Span, are_offsets }
 import ./picks { Picks }

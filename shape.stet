@@ -256,3 +256,30 @@ pub fn Shape.picked(self, depth: Int, holders: Level, picks: Picks) -> (Shape, P
 
   (Shape { levels }, items)
 }
+
+// Returns this shape with empty lists added at a depth, until each of their holders has `size`.
+pub fn Shape.padded(self, depth: Int, size: Size) -> Shape {
+  require 1 <= depth < @depth()
+  claim result.depth() == @depth() and result.value_count() == @value_count()
+
+  holders = @levels[depth - 1]
+  lists = @levels[depth]
+  var holder_offsets: List<Int> = [0], list_offsets: List<Int> = [0]
+  for holder in 0..holders.list_count() {
+    invariant are_offsets(holder_offsets) and are_offsets(list_offsets)
+    invariant holder_offsets.size == holder + 1 and holder_offsets[holder] == list_offsets.size - 1
+    invariant list_offsets[list_offsets.size - 1] == lists.offsets[holders.offsets[holder]]
+
+    held = holders.contents(Span.one(holder))
+    list_offsets.extend(lists.offsets[held.start + 1..held.end + 1])
+
+    // An empty list ends where the one before it did.
+    list_offsets.grow_to(holder_offsets[holder] + size + 1, lists.offsets[held.end])
+    holder_offsets.push(list_offsets.size - 1)
+  }
+
+  var levels = copy @levels
+  levels[depth - 1] = Level(holder_offsets)
+  levels[depth] = Level(list_offsets)
+  Shape { levels }
+}

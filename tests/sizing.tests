@@ -1,0 +1,53 @@
+import ../jagged { BadDepth, Jagged }
+import ./model { Tree, samples, three_deep }
+
+fn uneven() -> Jagged<Int> { three_deep([[[1, 2, 3], [], [4]], [], [[5]]]) }
+
+test "padding never shortens a list" {
+  expect "{uneven().pad_values(2, 0)}" == "[[[1, 2, 3], [0, 0], [4, 0]], [], [[5, 0]]]"
+  expect "{uneven().pad_lists(2, 2)}" == "[[[1, 2, 3], [], [4]], [[], []], [[5], []]]"
+  expect "{uneven().pad_lists(1, 4)}" == "[[[1, 2, 3], [], [4]], [], [[5]], []]"
+}
+
+test "truncating and padding at each depth makes an array rectangular" {
+  block = uneven().truncate(2, 2).pad_lists(2, 2).truncate(3, 2).pad_values(2, 0)
+  expect "{block}" == "[[[1, 2], [0, 0]], [[0, 0], [0, 0]], [[5, 0], [0, 0]]]"
+}
+
+test "a depth with nothing to pad or truncate is refused" {
+  expect Jagged.scalar(1).pad_values(2, 0) fails BadDepth { depth: 0, .. }
+  expect uneven().pad_lists(each(0, 3), 2) fails BadDepth { lowest: 1, highest: 2, .. }
+  expect uneven().truncate(each(0, 4), 2) fails BadDepth { lowest: 1, highest: 3, .. }
+}
+
+fn padded_list(list: Tree, size: Int, fill: Tree) -> Tree {
+  var items = list.items()
+  while items.size < size { items.push(fill) }
+  :list(items)
+}
+
+test "padding at each depth agrees with the model" (seed: u64) {
+  for (tree, depth) in samples(seed) {
+    array = tree.to_array(depth)
+    for at in 1..=depth {
+      for size in 0..=4 {
+        padded = if at == depth { array.pad_values(size, -1) } else { array.pad_lists(at, size) }
+        fill: Tree = if at == depth { :value(-1) } else { :list([]) }
+        expected = tree.changed_at(at - 1, list => padded_list(list, size, fill))
+        expect padded == expected.to_array(depth)
+      }
+    }
+  }
+}
+
+test "truncating at each depth agrees with the model" (seed: u64) {
+  for (tree, depth) in samples(seed) {
+    array = tree.to_array(depth)
+    for at in 1..=depth {
+      for size in 0..=3 {
+        expected = tree.changed_at(at - 1, list => :list(list.items().first_items(size).list()))
+        expect array.truncate(at, size) == expected.to_array(depth)
+      }
+    }
+  }
+}
