@@ -133,6 +133,8 @@ pub fn Shape.values_under(self, depth: Int, index: Int) -> Span {
   for below in depth..@depth() {
     invariant span.is_within(@count_at(below))
 
+    // Stopping here keeps empty lists from costing time at every level below them.
+    if span.start == span.end { return Span { start: 0, end: 0 } }
     span = @levels[below].contents(span)
   }
 
