@@ -5,6 +5,7 @@ part of jagged
 // Fails unless the levels that both arrays have are the same.
 pub fn Jagged.check_match<T: Owned, U: Owned>(self, other: Jagged<U>) fails Mismatch {
   claim succeeds == @shape.matches(other.shape)
+  claim if fails mismatch { @shape.first_differs_at(other.shape, mismatch) }
 
   if @shape.first_mismatch(other.shape) is some(mismatch) { fail mismatch }
 }
@@ -19,6 +20,7 @@ pub fn Jagged.combine<T: Owned, U: Owned, V: Owned, E>(
 ) -> Jagged<V> fails Mismatch | E {
   claim if succeeds { @shape.matches(other.shape) }
   claim if E is nothing { succeeds == @shape.matches(other.shape) }
+  claim if fails Mismatch(mismatch) { @shape.first_differs_at(other.shape, mismatch) }
   claim if succeeds {
     result.shape == if @depth() <= other.depth() { other.shape } else { @shape }
   }

@@ -3,6 +3,8 @@
 // The whole array is the one item at depth 0, and the items of a list at depth d are at depth
 // d + 1. The items at each depth are numbered in reading order, and that number is their index.
 
+part paths
+
 must only panic explicitly
 
 import ./level { Level, Span, are_offsets, find_bad_offset }
@@ -91,15 +93,19 @@ pub fn Shape.deepened(self, take level: Level) -> Shape {
 
 // Returns the index of the item that a path leads to, which is at depth path.size.
 pub fn Shape.locate(self, path: [Int]) -> Int? {
-  claim if result is some(index) { path.size <= @depth() and 0 <= index < @count_at(path.size) }
+  claim result == @follow(path, path.size)
 
   if path.size > @depth() { return none }
   var index = 0
   for depth, position in path {
-    invariant 0 <= index < @count_at(depth)
+    invariant @follow(path, depth) == index
 
     level = @levels[depth]
-    if not (0 <= position < level.size_of(index)) { return none }
+    if not (0 <= position < level.size_of(index)) {
+      proof dead_end(self, path, depth + 1, path.size)
+      return none
+    }
+
     index = level.offsets[index] + position
   }
 
@@ -109,18 +115,23 @@ pub fn Shape.locate(self, path: [Int]) -> Int? {
 // Returns the path that leads to an item.
 pub fn Shape.path_of(self, depth: Int, index: Int) -> List<Int> {
   require 0 <= depth <= @depth(), 0 <= index < @count_at(depth)
-  claim result.size == depth
+  claim result.size == depth and @follow(result, depth) == index
 
   var path = List.filled(depth, 0), item = index
+  spec var trail = List.filled(depth + 1, index)  // The index of the item's holder at each depth.
   for above in reverse 0..depth {
-    invariant 0 <= item < @count_at(above)
+    invariant 0 <= item < @count_at(above) and path.size == depth
+    invariant trail.size == depth + 1 and trail[above] == item and trail[depth] == index
+    invariant every step in above..depth { is_step(self, path, trail, step) }
 
     level = @levels[above]
     holder = level.holder_of(item)
     path[above] = item - level.offsets[holder]
     item = holder
+    spec trail = trail.with_item_at(above, holder)
   }
 
+  proof follows_trail(self, path, trail, depth)
   path
 }
 
@@ -172,12 +183,24 @@ pub spec fn Shape.matches(self, other: Shape) -> Bool {
 // Compares the levels that both shapes have, and returns their first difference in reading order.
 pub fn Shape.first_mismatch(self, other: Shape) -> Mismatch? {
   claim (result is none) == @matches(other)
+  claim if result is some(mismatch) { @first_differs_at(other, mismatch) }
 
   // A deeper difference comes first if it's under an earlier list, so the search goes on down after
   // it finds one. `limit` counts the lists at this depth that come before what's been found.
   var found: (Int, Int)? = none, limit = 1
+  spec var matched = List<Int>()
   for depth in 0..min(@depth(), other.depth()) {
     invariant 0 <= limit <= @count_at(depth) and limit <= other.count_at(depth)
+    invariant matched.size == depth and agree_on(self, other, matched)
+    invariant limit == reach(self, matched, depth)
+    invariant if found is some((at, list)) {
+      0 <= at < depth
+        and list == matched[at]
+        and list < reach(self, matched, at)
+        and @levels[at].offsets[list + 1] != other.levels[at].offsets[list + 1]
+        and every below in at + 1..depth { matched[below] == reach(self, matched, below) }
+    }
+
     invariant if found is some((at, list)) {
       0 <= at < depth
         and 0 <= list < min(@count_at(at), other.count_at(at))
@@ -191,11 +214,22 @@ pub fn Shape.first_mismatch(self, other: Shape) -> Mismatch? {
     matching = @levels[depth].matching_lists(other.levels[depth], limit)
     if matching < limit { found = (depth, matching) }
     limit = @levels[depth].offsets[matching]
+    spec matched = matched + [matching]
   }
 
   (depth, list) = try found
+  path = @path_of(depth, list)
+  proof within_reach(self, other, matched, path, depth)
+  prove every earlier: List<Int> {
+    if comes_before(earlier, path) and earlier.size < matched.size {
+      @size_at(earlier) == other.size_at(earlier)
+    }
+  } by {
+    earlier_lists_match(self, other, matched, path, earlier)
+  }
+
   Mismatch {
-    path: @path_of(depth, list),
+    path,
     left_size: @levels[depth].size_of(list),
     right_size: other.levels[depth].size_of(list),
   }
