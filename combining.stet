@@ -25,10 +25,26 @@ pub fn Jagged.combine<T: Owned, U: Owned, V: Owned, E>(
     result.shape == if @depth() <= other.depth() { other.shape } else { @shape }
   }
 
+  claim if E is nothing and succeeds {
+    every path: List<Int> {
+      if @value_along(path) is some(left) and other.value_along(path) is some(right) {
+        result.value_along(path) is some(made) and identical(made, pair(left, right))
+      }
+    }
+  }
+
   @check_match(other)
   if @depth() < other.depth() { return spread(self, other, pair) }
   if @depth() > other.depth() {
     return spread(other, self, (right, left) => pair(left, right))
+  }
+
+  prove every path: List<Int> {
+    if path.size >= @depth() {
+      @shape.follow(path, @depth()) == other.shape.follow(path, @depth())
+    }
+  } by {
+    matching_paths(@shape, other.shape, path, @depth())
   }
 
   values = List.filled_by(@values.size, index => pair(@values[index], other.values[index]))
@@ -41,6 +57,13 @@ pub fn Jagged.broadcast_to<T: Owned + Copy, U: Owned>(self, deeper: Jagged<U>) -
     fails BadDepth | Mismatch {
   claim succeeds == (@depth() <= deeper.depth() and @shape.matches(deeper.shape))
   claim if succeeds { result.shape == deeper.shape }
+  claim if succeeds {
+    every path: List<Int> {
+      if @value_along(path) is some(value) and deeper.value_along(path) is not none {
+        identical(result.value_along(path), some(value))
+      }
+    }
+  }
 
   check_depth(@depth(), 0, deeper.depth())
   @combine(deeper, (value, _) => value)
@@ -53,17 +76,51 @@ fn spread<T: Owned, U: Owned, V: Owned, E>(
 ) -> Jagged<V> fails E {
   proved require shallow.depth() < deep.depth() and shallow.shape.matches(deep.shape)
   claim if succeeds { result.shape == deep.shape }
+  claim if E is nothing and succeeds {
+    every path: List<Int> {
+      if deep.value_along(path) is some(inner) {
+        shallow.value_along(path) is some(outer)
+          and result.value_along(path) is some(made)
+          and identical(made, pair(outer, inner))
+      }
+    }
+  }
 
   offsets = deep.shape.values_by_list(shallow.depth()).offsets
   var values = List<V>()
   values.reserve(deep.values.size)
   for list, spread_value in shallow.values {
     invariant values.size == offsets[list]
+    invariant if E is nothing {
+      every done in 0..list {
+        every at in offsets[done]..offsets[done + 1] {
+          identical(values[at], pair(shallow.values[done], deep.values[at]))
+        }
+      }
+    }
 
+    spec before = values
     for index in offsets[list]..offsets[list + 1] {
-      invariant values.size == index
+      invariant values.size == index and identical(values[..before.size], before)
+      invariant if E is nothing {
+        every at in offsets[list]..index {
+          identical(values[at], pair(spread_value, deep.values[at]))
+        }
+      }
 
       values.push(pair(spread_value, deep.values[index]))
+    }
+  }
+
+  prove every path: List<Int> {
+    if path.size >= deep.depth() and deep.shape.follow(path, deep.depth()) is some(at) {
+      shallow.shape.follow(path, shallow.depth()) is some(list)
+        and offsets[list] <= at < offsets[list + 1]
+    }
+  } by {
+    matching_paths(shallow.shape, deep.shape, path, shallow.depth())
+    if deep.shape.follow(path, deep.depth()) is some(value) {
+      value_is_under_its_path(deep.shape, path, value, shallow.depth())
     }
   }
 

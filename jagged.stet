@@ -12,7 +12,7 @@ part views, nesting, combining, filtering, sorting, sizing
 import ./level { Level, Span, are_offsets }
 import ./picks { Picks }
 import ./refusals { check_depth }
-import ./shape { Shape }
+import ./shape { Shape, matching_paths, value_is_under_its_path }
 
 pub type BadCount = refusals.BadCount
 pub type BadDepth = refusals.BadDepth
@@ -80,6 +80,7 @@ pub fn Jagged.offsets(self, depth: Int) -> [Int] fails BadDepth {
 // Returns the value at a path, or none if the path doesn't lead to a value.
 pub fn Jagged.get(self, path: [Int]) -> read T? {
   from self
+  claim identical(result, if path.size == @depth() { @value_along(path) } else { none })
 
   if path.size != @depth() { return none }
   @values[try @shape.locate(path)]
@@ -88,6 +89,7 @@ pub fn Jagged.get(self, path: [Int]) -> read T? {
 // Replaces each value, and leaves every list where it was.
 pub fn Jagged.map<T: Owned, U: Owned, E>(self, change: fn(T) -> U fails E) -> Jagged<U> fails E {
   claim if succeeds { result.shape == @shape }
+  claim if E is nothing and succeeds { identical(result.values, @values.map(change)) }
 
   Jagged { shape: @shape, values: @values.map(change) }
 }
@@ -101,6 +103,11 @@ pub fn Jagged.reduce<T: Owned, U: Owned, E>(
 ) -> Jagged<U> fails BadDepth | E {
   claim if E is nothing { succeeds == (0 <= depth < @depth()) }
   claim if succeeds { result.shape.levels == @shape.levels[..depth] }
+  claim if E is nothing and succeeds {
+    every list, summary in result.values {
+      @values_under(depth, list) is some(under) and identical(summary, summarize(under))
+    }
+  }
 
   check_depth(depth, 0, @depth() - 1)
   lists = @shape.values_by_list(depth)
@@ -135,6 +142,18 @@ fn Jagged.picked<T: Owned + Copy>(self, depth: Int, holders: Level, picks: Picks
 }
 
 // The claims are written in terms of these definitions, which are never compiled.
+
+// The value that a path leads to or passes through. Positions past the array's depth are ignored.
+pub spec fn Jagged.value_along(self, path: [Int]) -> T? {
+  if path.size < @depth() { return none }
+  @values[try @shape.follow(path, @depth())]
+}
+
+// The values under an item. value_is_under_its_path shows that they're the right ones.
+pub spec fn Jagged.values_under(self, depth: Int, item: Int) -> [T]? {
+  if not (0 <= depth <= @depth() and 0 <= item < @shape.count_at(depth)) { return none }
+  @values.slice(@shape.values_before(depth, item), @shape.values_before(depth, item + 1))
+}
 
 // Whether both arrays have lists at exactly the same paths. Only the number of values in an
 // innermost list may differ.

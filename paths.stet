@@ -23,6 +23,22 @@ pub spec fn Shape.size_at(self, path: [Int]) -> Int? {
   @levels[path.size].offsets[list + 1] - @levels[path.size].offsets[list]
 }
 
+// How many values come before an item. The index may be one past the last item at its depth.
+pub spec fn Shape.values_before(self, depth: Int, index: Int) -> Int {
+  require 0 <= depth <= @depth(), 0 <= index <= @count_at(depth)
+  decreases @depth() - depth
+  claim 0 <= result <= @value_count()
+
+  if depth == @depth() { index } else { @values_before(depth + 1, @levels[depth].offsets[index]) }
+}
+
+// Whether the value with an index is one of those that values_before gives to an item.
+pub spec fn Shape.is_under(self, value: Int, depth: Int, item: Int) -> Bool {
+  0 <= depth <= @depth()
+    and 0 <= item < @count_at(depth)
+    and @values_before(depth, item) <= value < @values_before(depth, item + 1)
+}
+
 // Reading order: a list comes before its contents, and those come before the next list.
 pub spec fn comes_before(a: [Int], b: [Int]) -> Bool {
   (a.size < b.size and start_alike(a, b, a.size))
@@ -70,6 +86,47 @@ proof fn follows_trail(shape: Shape, path: [Int], trail: [Int], steps: Int) {
   require 0 <= steps <= path.size, steps < trail.size, trail[0] == 0
   require every step in 0..steps { is_step(shape, path, trail, step) }
   claim shape.follow(path, steps) == trail[steps]
+}
+
+pub proof fn values_are_in_order(shape: Shape, depth: Int, earlier: Int, later: Int) {
+  require 0 <= depth <= shape.depth(), 0 <= earlier <= later <= shape.count_at(depth)
+  decreases shape.depth() - depth
+  claim shape.values_before(depth, earlier) <= shape.values_before(depth, later)
+
+  if depth < shape.depth() {
+    offsets = shape.levels[depth].offsets
+    values_are_in_order(shape, depth + 1, offsets[earlier], offsets[later])
+  }
+}
+
+// At each depth, a value is under the item that its path goes through, and under no other.
+pub proof fn value_is_under_its_path(shape: Shape, path: [Int], value: Int, depth: Int) {
+  require 0 <= depth <= shape.depth() <= path.size, shape.follow(path, shape.depth()) == value
+  decreases shape.depth() - depth
+  claim shape.follow(path, depth) is some(item) and shape.is_under(value, depth, item)
+  claim every item in 0..shape.count_at(depth) {
+    if shape.is_under(value, depth, item) { shape.follow(path, depth) == item }
+  }
+
+  if depth == shape.depth() { return }
+  value_is_under_its_path(shape, path, value, depth + 1)
+  if shape.follow(path, depth) is some(list) and shape.follow(path, depth + 1) is some(item) {
+    offsets = shape.levels[depth].offsets
+    values_are_in_order(shape, depth + 1, offsets[list], item)
+    values_are_in_order(shape, depth + 1, item + 1, offsets[list + 1])
+    prove every other in 0..shape.count_at(depth) {
+      if shape.is_under(value, depth, other) { other == list }
+    } by {
+      if other < list { values_are_in_order(shape, depth, other + 1, list) }
+      if other > list { values_are_in_order(shape, depth, list + 1, other) }
+    }
+  }
+}
+
+// A path leads to the same item in two shapes that match, as far as both go.
+pub proof fn matching_paths(left: Shape, right: Shape, path: [Int], steps: Int) {
+  require left.matches(right), 0 <= steps <= path.size, steps <= min(left.depth(), right.depth())
+  claim left.follow(path, steps) == right.follow(path, steps)
 }
 
 // The number of items at a depth that are held by the first matched[depth - 1] lists one level up.

@@ -239,11 +239,13 @@ pub fn Shape.first_mismatch(self, other: Shape) -> Mismatch? {
 pub fn Shape.values_by_list(self, depth: Int) -> Level {
   require 0 <= depth < @depth()
   claim result.list_count() == @count_at(depth) and result.item_count() == @value_count()
+  claim every list, offset in result.offsets { offset == @values_before(depth, list) }
 
   // Going up visits each offset once, where going down would visit each list at every level.
   var level = @levels[@depth() - 1]
   for above in reverse depth..@depth() - 1 {
     invariant level.list_count() == @count_at(above) and level.item_count() == @value_count()
+    invariant every list, offset in level.offsets { offset == @values_before(above, list) }
 
     level = @levels[above].merged(level)
   }
