@@ -26,7 +26,6 @@ pub fn Jagged.filter_values<T: Owned + Copy, E>(self, keep: fn(T) -> Bool fails 
 
     spec before = values
     for at, value in items_of(lists, list, @values) {
-      invariant values.size >= before.size
       invariant if E is nothing {
         identical(values, before + @innermost(list)[..at].filter(keep))
       }

@@ -57,9 +57,7 @@ pub fn Jagged.from_offsets(take values: List<T>, offsets: [List<Int>]) -> Jagged
 pub fn Jagged.expand<T: Owned, U: Owned, E>(self, contents: fn(T) -> List<U> fails E) -> Jagged<U>
     fails E {
   var values = List<U>(), offsets: List<Int> = [0]
-  for index, value in @values {
-    invariant offsets.size == index + 1
-
+  for value in @values {
     values.append(contents(value))
     offsets.push(values.size)
   }

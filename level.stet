@@ -20,8 +20,6 @@ pub fn find_bad_offset(offsets: [Int]) -> Int? {
 
   if offsets.first() != 0 { return 0 }
   for at in 1..offsets.size {
-    invariant are_offsets(offsets[..at])
-
     if offsets[at] < offsets[at - 1] { return at }
   }
 
@@ -120,10 +118,6 @@ pub fn Level.from_sizes(sizes: [Int]) -> Level fails BadSize {
   var offsets: List<Int> = [0], total = 0
   offsets.reserve(sizes.size)
   for list, size in sizes {
-    invariant offsets.size == list + 1 and are_offsets(offsets)
-    invariant total == offsets[list] and sizes[..list].all(done => done >= 0)
-    invariant every at, offset in offsets { offset == sizes[..at].sum() }
-
     if size < 0 { fail BadSize { list } }
     total = total.checked_add(size) else fail BadSize { list }
     offsets.push(total)

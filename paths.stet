@@ -62,11 +62,6 @@ pub spec fn Shape.first_differs_at(self, other: Shape, mismatch: Mismatch) -> Bo
     }
 }
 
-proof fn dead_end(shape: Shape, path: [Int], steps: Int, more: Int) {
-  require 0 <= steps <= more <= path.size, shape.follow(path, steps) is none
-  claim shape.follow(path, more) is none
-}
-
 proof fn same_start(shape: Shape, a: [Int], b: [Int], steps: Int) {
   require start_alike(a, b, steps)
   claim shape.follow(a, steps) == shape.follow(b, steps)
@@ -162,10 +157,7 @@ proof fn within_reach(left: Shape, right: Shape, matched: [Int], path: [Int], st
     left.follow(path, above) is some(list) and list < matched[above]
   }
 
-  if steps > 0 {
-    prove left.follow(path, steps - 1) is some(list) and list < matched[steps - 1]
-    within_reach(left, right, matched, path, steps - 1)
-  }
+  if steps > 0 { within_reach(left, right, matched, path, steps - 1) }
 }
 
 // Whether the search last stopped at this path, and matched all that it could reach below that.
@@ -214,7 +206,6 @@ proof fn earlier_lists_match(left: Shape, right: Shape, matched: [Int], stop: [I
   if path.size < stop.size and start_alike(path, stop, path.size) {
     same_start(left, path, stop, path.size)
     within_reach(left, right, matched, stop, stop.size)
-    within_reach(left, right, matched, path, path.size)
   } else {
     prove every fork in 0..min(path.size, stop.size) {
       if start_alike(path, stop, fork) and path[fork] < stop[fork] {

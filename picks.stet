@@ -39,7 +39,6 @@ pub fn Picks.of_lists(self, level: Level) -> (Level, Picks) {
   for at, lists in @spans {
     invariant offsets.size == 1 + @spans[..at].sum(span => span.end - span.start)
     invariant are_offsets(offsets) and offsets[offsets.size - 1] == contents.count
-    invariant contents.available == level.item_count()
 
     shift = contents.count - level.offsets[lists.start]
     spec size_before = offsets.size

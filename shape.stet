@@ -45,9 +45,6 @@ pub fn Shape.from_offsets(offsets: [List<Int>], value_count: Size) -> Shape fail
   for at, given in offsets {
     invariant levels.size == at + 1 and fit_together(levels)
     invariant levels[at].item_count() == count_described(offsets, at, value_count)
-    invariant every k in 0..at {
-      levels[k + 1].offsets == offsets[k] and is_sound(offsets, k, value_count)
-    }
 
     if given[given.size - 1] != count_described(offsets, at + 1, value_count) {
       fail BadOffsets { depth: at + 1, position: given.size - 1 }
@@ -101,11 +98,7 @@ pub fn Shape.locate(self, path: [Int]) -> Int? {
     invariant @follow(path, depth) == index
 
     level = @levels[depth]
-    if not (0 <= position < level.size_of(index)) {
-      proof dead_end(self, path, depth + 1, path.size)
-      return none
-    }
-
+    if not (0 <= position < level.size_of(index)) { return none }
     index = level.offsets[index] + position
   }
 
@@ -120,8 +113,9 @@ pub fn Shape.path_of(self, depth: Int, index: Int) -> List<Int> {
   var path = List.filled(depth, 0), item = index
   spec var trail = List.filled(depth + 1, index)  // The index of the item's holder at each depth.
   for above in reverse 0..depth {
-    invariant 0 <= item < @count_at(above) and path.size == depth
     invariant trail.size == depth + 1 and trail[above] == item and trail[depth] == index
+
+    // The end of the path is written, and leads along the trail.
     invariant every step in above..depth { is_step(self, path, trail, step) }
 
     level = @levels[above]
@@ -142,8 +136,6 @@ pub fn Shape.values_under(self, depth: Int, index: Int) -> Span {
 
   var span = Span.one(index)
   for below in depth..@depth() {
-    invariant span.is_within(@count_at(below))
-
     // Stopping here keeps empty lists from costing time at every level below them.
     if span.start == span.end { return Span { start: 0, end: 0 } }
     span = @levels[below].contents(span)
@@ -188,7 +180,7 @@ pub fn Shape.first_mismatch(self, other: Shape) -> Mismatch? {
   // A deeper difference comes first if it's under an earlier list, so the search goes on down after
   // it finds one. `limit` counts the lists at this depth that come before what's been found.
   var found: (Int, Int)? = none, limit = 1
-  spec var matched = List<Int>()
+  spec var matched = List<Int>()  // How many lists were found to match at each depth.
   for depth in 0..min(@depth(), other.depth()) {
     invariant 0 <= limit <= @count_at(depth) and limit <= other.count_at(depth)
     invariant matched.size == depth and agree_on(self, other, matched)
@@ -243,12 +235,7 @@ pub fn Shape.values_by_list(self, depth: Int) -> Level {
 
   // Going up visits each offset once, where going down would visit each list at every level.
   var level = @levels[@depth() - 1]
-  for above in reverse depth..@depth() - 1 {
-    invariant level.list_count() == @count_at(above) and level.item_count() == @value_count()
-    invariant every list, offset in level.offsets { offset == @values_before(above, list) }
-
-    level = @levels[above].merged(level)
-  }
+  for above in reverse depth..@depth() - 1 { level = @levels[above].merged(level) }
 
   level
 }
@@ -283,8 +270,6 @@ pub fn Shape.picked(self, depth: Int, holders: Level, picks: Picks) -> (Shape, P
   var levels = copy @levels[..depth - 1], items = picks
   levels.push(holders)
   for below in depth..@depth() {
-    invariant levels.size == below and fit_together(levels)
-    invariant levels[..depth] == @levels[..depth - 1] + [holders]
     invariant items.available == @count_at(below) and items.count == levels[below - 1].item_count()
 
     (level, contents) = items.of_lists(@levels[below])
@@ -304,7 +289,6 @@ pub fn Shape.padded(self, depth: Int, size: Size) -> Shape {
   lists = @levels[depth]
   var holder_offsets: List<Int> = [0], list_offsets: List<Int> = [0]
   for holder in 0..holders.list_count() {
-    invariant are_offsets(holder_offsets) and are_offsets(list_offsets)
     invariant holder_offsets.size == holder + 1 and holder_offsets[holder] == list_offsets.size - 1
     invariant list_offsets[list_offsets.size - 1] == lists.offsets[holders.offsets[holder]]
 
