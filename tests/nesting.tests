@@ -1,9 +1,8 @@
+import random
 import ../jagged { BadCount, BadDepth, Jagged, Mismatch }
-import ./model { Tree, samples }
+import ./model { Tree, samples, three_deep }
 
-fn orders() -> Jagged<Int> {
-  Jagged<List<Int>>.from_lists([[[1, 2], [], [3]], [], [[4]]]).expand(parcels => parcels)
-}
+fn orders() -> Jagged<Int> { three_deep([[[1, 2], [], [3]], [], [[4]]]) }
 
 test "flattening and counting at each depth" {
   expect "{orders().flatten(1)}" == "[[1, 2], [], [3], [4]]"
@@ -79,4 +78,24 @@ test "counts that no lists could have are refused" {
   expect flat.regroup(Jagged.from_lists([[1], [1]])) fails BadDepth { depth: 2, .. }
   expect "{BadCount { path: [1], count: -1 }}"
     == "no list can have the count at path [1], which is -1"
+}
+
+test "any counts are either followed exactly, or refused where they first don't fit" (seed: u64) {
+  var rng = random.new(seed)
+  for (tree, depth) in samples(seed) {
+    flat = tree.to_array(depth)
+    for at in 1..=depth {
+      counts = tree.lookalike(edit rng, at, odds: 20).changed_at(at, n => :value(n.number() % 3))
+
+      // This has the lists that an array would need, for the counts to fit it.
+      needed =
+        counts.changed_at(at - 1, list => :list(List.filled(list.values().sum(), Tree.value(0))))
+      if tree.first_mismatch(needed) is some(expected) {
+        expect flat.regroup(counts.to_array(at)) fails Mismatch(mismatch) and mismatch == expected
+      } else {
+        grouped = flat.regroup(counts.to_array(at))
+        expect grouped.flatten(at) == flat and grouped.counts(at) == counts.to_array(at)
+      }
+    }
+  }
 }
