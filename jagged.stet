@@ -12,7 +12,7 @@ part views, nesting, combining, filtering, sorting, sizing
 import ./level { Level, Span, are_offsets }
 import ./picks { Picks }
 import ./refusals { check_depth }
-import ./shape { Shape, matching_paths, value_is_under_its_path }
+import ./shape { Shape, is_sound, matching_paths, value_is_under_its_path }
 
 pub type BadCount = refusals.BadCount
 pub type BadDepth = refusals.BadDepth
@@ -50,6 +50,8 @@ pub fn Jagged.from_lists(take lists: List<List<T>>) -> Jagged<T> {
 // Returns an array of depth offsets.size + 1. The offsets are those for depth 1, depth 2 and so on.
 pub fn Jagged.from_offsets(take values: List<T>, offsets: [List<Int>]) -> Jagged<T>
     fails BadOffsets {
+  claim succeeds == every at in 0..offsets.size { is_sound(offsets, at, (old values).size) }
+
   Jagged { shape: Shape.from_offsets(offsets, values.size), values }
 }
 

@@ -9,6 +9,9 @@ pub fn Jagged.sort_values<T: Owned + Copy + Ordered>(self, order: Order = :ascen
     fails BadDepth {
   claim succeeds == (@depth() >= 1)
   claim if succeeds { result.shape == @shape }
+  claim if succeeds {
+    every list in 0..@innermost_count() { is_permutation(result.innermost(list), @innermost(list)) }
+  }
 
   @sort_values_by(value => value, order)
 }
