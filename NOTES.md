@@ -13,3 +13,14 @@
 5. A value that I spread reaches everything under its own item, and nothing else. One order's discount never lands on another order's parcel.
 6. Sorting, filtering and padding never move anything into another list, and lose only what I filtered out.
 7. A reduction counts each value once, for the item that holds it.
+
+## Other rules that a user would notice
+- An array with no values still has a depth, so empty arrays of different depths aren't equal.
+- If two arrays' outermost lists differ in size, the refusal's path is `[]`.
+- A list of one item isn't stretched to match a longer one. Only a shallower array is spread.
+- `combine` checks the shapes before it calls its closure at all.
+- If `regroup`'s counts don't add up, the Mismatch has the list's size on the left and the counts' sum on the right.
+- `reduce` gives its closure an empty slice for a list with no values, so `max` gives none there.
+- A NaN sorts as the largest number.
+- An array of depth 0 has no list, so filtering, sorting or padding its value fails with BadDepth.
+- A negative size for padding or truncating is the caller's bug, and panics.
