@@ -1,0 +1,71 @@
+// What each call does with a closure: which items it's given, and where its failure goes.
+import ../jagged { Jagged, ListView, Order }
+import ./model { three_deep }
+
+data Rejected { value: Int }
+
+// Some values are alone in their lists, where a sort has nothing to compare them with.
+fn parcels() -> Jagged<Int> { three_deep([[[1, 2, 3], [], [4]], [], [[5]], [[], [6, 7]]]) }
+
+fn accept(value: Int, rejected: Int) -> Int {
+  if value == rejected { fail Rejected { value } }
+  value
+}
+
+fn accept_all(values: [Int], rejected: Int) -> Int { values.sum(value => accept(value, rejected)) }
+
+fn total(list: ListView<Int>, rejected: Int) -> Int { accept_all(list.values(), rejected) }
+
+test "a closure's failure on any one value reaches the caller" {
+  bad = each(1..=7)
+  order = each(Order.all)
+  expected = Rejected { value: bad }
+  expect parcels().map(n => accept(n, bad)) fails e and e == expected
+  expect parcels().expand(n => [accept(n, bad)].list()) fails e and e == expected
+  expect parcels().filter_values(n => accept(n, bad) > 2) fails Rejected(e) and e == expected
+  expect parcels().sort_values_by(n => accept(n, bad), order) fails Rejected(e) and e == expected
+}
+
+test "a closure's failure on any one list reaches the caller" {
+  bad = each(1..=7)
+  order = each(Order.all)
+  expected = Rejected { value: bad }
+  for depth in 0..=2 {
+    expect parcels().reduce(depth, all => accept_all(all, bad)) fails Rejected(e) and e == expected
+  }
+
+  for depth in 1..=2 {
+    expect parcels().filter_lists(depth, list => total(list, bad) > 2) fails Rejected(e)
+      and e == expected
+    expect parcels().sort_lists_by(depth, list => total(list, bad), order) fails Rejected(e)
+      and e == expected
+  }
+}
+
+test "a closure's failure reaches the caller of combine, whichever array is deeper" {
+  bad = each(1..=7)
+  expected = Rejected { value: bad }
+  for other in [parcels(), parcels().counts(2), parcels().counts(1), parcels().counts(0)] {
+    expect parcels().combine(other, (n, _) => accept(n, bad)) fails Rejected(e) and e == expected
+    expect other.combine(parcels(), (_, n) => accept(n, bad)) fails Rejected(e) and e == expected
+  }
+}
+
+test "a key's failure is passed on from a list of any length" {
+  size = each(1, 2, 20, 21, 300)
+  order = each(Order.all)
+  array = Jagged.from_list(List.filled_by(size, n => n))
+  for bad in [0, size / 2, size - 1] {
+    expect array.sort_values_by(n => accept(n, bad), order) fails Rejected(e) and e.value == bad
+  }
+}
+
+test "a reduction shows its closure each value once, and each list with none once" {
+  var seen = List<List<Int>>()
+  _ = parcels().reduce(1, values => {
+    seen.push(values.list())
+    0
+  })
+
+  expect seen == [[1, 2, 3, 4], [], [5], [6, 7]]
+}
