@@ -60,6 +60,12 @@ test "broadcast_to never makes an array shallower" {
   expect prices.broadcast_to(Jagged<Int>.from_list([1])) fails BadDepth { depth: 3, .. }
 }
 
+test "the array that's being spread is on the left of broadcast_to's mismatch" {
+  fees = Jagged<Int>.from_lists([[], [5]])
+  prices = three_deep([[], [[100], [], [200]]])
+  expect fees.broadcast_to(prices) fails Mismatch { path: [1], left_size: 1, right_size: 3 }
+}
+
 test "a refused combination never calls its closure" {
   left = Jagged<Int>.from_lists([[1], [2]])
   right = Jagged<Int>.from_lists([[1], []])
@@ -78,6 +84,11 @@ test "combine and broadcast_to agree with the model" (seed: u64) {
       right_array = right.to_array(right_depth)
       if left.first_mismatch(right) is some(expected) {
         expect left_array.combine(right_array, (a, _) => a) fails mismatch and mismatch == expected
+        if left_depth <= right_depth {
+          expect left_array.broadcast_to(right_array) fails Mismatch(mismatch)
+            and mismatch == expected
+        }
+
         continue
       }
 

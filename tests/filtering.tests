@@ -1,3 +1,4 @@
+import random
 import ../jagged { BadDepth, Jagged, Mismatch }
 import ./model { Tree, samples, three_deep }
 
@@ -55,6 +56,21 @@ test "filter_lists and select agree with the model" (seed: u64) {
       expect array.select(mask.map(flag => flag == 1)) == kept
       if at < depth {
         expect array.filter_lists(at, list => list.values().sum() % 3 != 1) == kept
+      }
+    }
+  }
+}
+
+test "a mask is refused where the model first finds it different" (seed: u64) {
+  var rng = random.new(seed)
+  for (tree, depth) in samples(seed) {
+    for at in 1..=depth {
+      other = tree.lookalike(edit rng, at, odds: 6)
+      mask = other.to_array(at).map(n => n % 2 == 0)
+      if tree.first_mismatch(other) is some(expected) {
+        expect tree.to_array(depth).select(mask) fails Mismatch(mismatch) and mismatch == expected
+      } else {
+        expect tree.to_array(depth).select(mask) succeeds
       }
     }
   }

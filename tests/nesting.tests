@@ -80,6 +80,33 @@ test "counts that no lists could have are refused" {
     == "no list can have the count at path [1], which is -1"
 }
 
+test "a bad count is named by its path, however deep it is" {
+  flat = three_deep([[], [[1], [], [2, 3]]])
+  huge = Int.max_value()
+  expect flat.regroup(three_deep([[], [[1], [], [3, -1]]])) fails BadCount {
+    path: [1, 2, 1],
+    count: -1,
+  }
+
+  expect flat.regroup(three_deep([[], [[huge], [], [0, 2]]])) fails BadCount {
+    path: [1, 2, 1],
+    count: 2,
+  }
+}
+
+test "the first negative count is the one that's refused" (seed: u64) {
+  for (tree, depth) in samples(seed) {
+    for at in 1..=depth {
+      counts = tree.changed_at(at, item => :value(item.values().sum() % 9 - 2))
+      if counts.paths(at).first_where(path => counts.at(path).number() < 0) is some(path) {
+        expected = BadCount { path, count: counts.at(path).number() }
+        expect tree.to_array(depth).regroup(counts.to_array(at)) fails BadCount(bad)
+          and bad == expected
+      }
+    }
+  }
+}
+
 test "any counts are either followed exactly, or refused where they first don't fit" (seed: u64) {
   var rng = random.new(seed)
   for (tree, depth) in samples(seed) {
