@@ -68,10 +68,24 @@ pub fn random_tree(edit rng: random.Rng, depth: Int) -> Tree {
   :list(List.filled_by(rng.below(4), _ => random_tree(edit rng, depth - 1)))
 }
 
-// Returns a few trees of each depth from 0 to 5, each with its depth.
+// The lists at one depth have up to 70 items, which is well past where a sort changes its method.
+// The lists above those are short, but never empty.
+fn long_tree(edit rng: random.Rng, depth: Int, long_depth: Int) -> Tree {
+  if long_depth < 0 { return random_tree(edit rng, depth) }
+  size = if long_depth == 0 { rng.below(71) } else { 1 + rng.below(2) }
+  :list(List.filled_by(size, _ => long_tree(edit rng, depth - 1, long_depth - 1)))
+}
+
+// Returns a few trees of each depth from 0 to 5, each with its depth. Up to depth 3, there's also
+// one with long lists at each level.
 pub fn samples(seed: u64) -> List<(Tree, Int)> {
   var rng = random.new(seed)
-  List.filled_by(18, number => (random_tree(edit rng, number % 6), number % 6))
+  var trees = List.filled_by(18, number => (random_tree(edit rng, number % 6), number % 6))
+  for depth in 1..=3 {
+    for long_depth in 0..depth { trees.push((long_tree(edit rng, depth, long_depth), depth)) }
+  }
+
+  trees
 }
 
 // Replaces each item at a depth by what a function makes of it.

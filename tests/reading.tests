@@ -41,3 +41,8 @@ test "a value isn't a list" {
   expect array.list_at([0, 0]) is none
   expect array.lists(each(-1, 2)) fails BadDepth { lowest: 0, highest: 1, .. }
 }
+
+test "from_list and from_lists hold just what they were given" (lists: List<List<Int>>) {
+  expect "{Jagged.from_lists(lists)}" == "{lists}"
+  for list in lists { expect "{Jagged.from_list(list)}" == "{list}" }
+}

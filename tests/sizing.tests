@@ -20,6 +20,17 @@ test "a depth with nothing to pad or truncate is refused" {
   expect uneven().truncate(each(0, 4), 2) fails BadDepth { lowest: 1, highest: 3, .. }
 }
 
+// Returns the small sizes, and those around the longest list of the items at a depth.
+fn sizes_to_try(tree: Tree, depth: Int) -> List<Int> {
+  longest = tree.paths(depth - 1).map(path => tree.at(path).items().size).max() else 0
+  var sizes: List<Int> = [0, 1, 2, 3, 4]
+  if longest > 3 {
+    sizes.extend([longest / 2, longest - 1, longest, longest + 1])
+  }
+
+  sizes
+}
+
 fn padded_list(list: Tree, size: Int, fill: Tree) -> Tree {
   var items = list.items()
   while items.size < size { items.push(fill) }
@@ -30,7 +41,7 @@ test "padding at each depth agrees with the model" (seed: u64) {
   for (tree, depth) in samples(seed) {
     array = tree.to_array(depth)
     for at in 1..=depth {
-      for size in 0..=4 {
+      for size in sizes_to_try(tree, at) {
         padded = if at == depth { array.pad_values(size, -1) } else { array.pad_lists(at, size) }
         fill: Tree = if at == depth { :value(-1) } else { :list([]) }
         expected = tree.changed_at(at - 1, list => padded_list(list, size, fill))
@@ -44,7 +55,7 @@ test "truncating at each depth agrees with the model" (seed: u64) {
   for (tree, depth) in samples(seed) {
     array = tree.to_array(depth)
     for at in 1..=depth {
-      for size in 0..=3 {
+      for size in sizes_to_try(tree, at) + [Size.max_items()] {
         expected = tree.changed_at(at - 1, list => :list(list.items().first_items(size).list()))
         expect array.truncate(at, size) == expected.to_array(depth)
       }
