@@ -1,13 +1,26 @@
-// Runs each call on a wide array and on a very deep one, checks the answers, and prints the times.
-// An argument sets the number of orders in the wide one.
+// Runs each call on a wide array, a long one and a very deep one. It fails if an answer is wrong or
+// a call is far too slow, and prints the times. An argument sets the number of orders in the wide
+// one.
 import random
+import tasks
 import ../jagged { Jagged }
 
 data WrongAnswer { call: Text }
+data Stopped { call: Text, report: Text }
 
-fn check<E>(call: Str, is_right: fn() -> Bool fails E) fails WrongAnswer | E {
+// The slowest check takes under 0.2 s, and a quadratic call would take minutes. This counts only
+// CPU time, so a busy machine doesn't use it up.
+const cpu_limit = 5s
+
+fn check<E: Copy>(call: Str, is_right: concurrent fn() -> Bool fails E)
+    fails WrongAnswer | Stopped | E {
   start = Clock.monotonic()
-  if not is_right() { fail WrongAnswer { call } }
+  limits = tasks.Limits { cpu: :total(cpu_limit) }
+  passed = tasks.isolated(limits, f: is_right) catch tasks.StopReport(report) {
+    fail Stopped { call, report: "{report}" }
+  }
+
+  if not passed { fail WrongAnswer { call } }
   Console.print("  {call.pad_end(16)}{(Clock.monotonic() - start).ms()} ms")
 }
 
@@ -19,11 +32,21 @@ fn wide(order_count: Size) -> Jagged<Int> {
     .expand(_ => List.filled_by(rng.below(7), _ => rng.below(1000)))
 }
 
-// One chain of lists goes all the way down, beside as many empty lists as it has levels. A call
-// that took each of those through each level would take quadratic time.
+// One order has `size` shipments of a parcel each, and another has one shipment of `size` parcels.
+fn long(size: Size) -> Jagged<Int> {
+  var rng = random.new(1)
+  values = List.filled_by(2 * size, _ => rng.below(1000))
+  Jagged.from_offsets(values, [
+    [0, size, size + 1],
+    List.filled_by(size + 1, at => at) + [2 * size],
+  ])
+}
+
+// One chain of lists goes all the way down, in the middle of as many empty lists as it has levels.
+// A call that took each of those through each level would take quadratic time.
 fn deep(depth: Size) -> Jagged<Int> {
   var levels = List.filled(depth - 1, [0, 1].list())
-  levels[0] = List.filled(depth, 0) + [1]
+  levels[0] = List.filled(depth / 2, 0) + List.filled(depth / 2, 1)
   Jagged.from_offsets([7], levels)
 }
 
@@ -32,8 +55,10 @@ fn check_all(array: Jagged<Int>) {
   even_count = array.values.count(n => n % 2 == 0)
   outer = array.counts(1)
   depth = array.depth()
+  inner = array.counts(depth - 1)
   Console.print("{array.values.size.with_noun("value", "values")} at depth {depth.with_commas()}")
 
+  check("expand", () => array.expand(n => [n, n].list()).values.sum() == 2 * total)
   check("map", () => array.map(n => 2 * n).values.sum() == 2 * total)
   check("reduce", () => array.reduce(1, values => values.sum()).values.sum() == total)
   check("combine", () => array.combine(array, (a, b) => a + b).values.sum() == 2 * total)
@@ -50,14 +75,54 @@ fn check_all(array: Jagged<Int>) {
     array.sort_lists_by(1, list => list.size()).counts(1).values == outer.values.sorted()
   })
 
+  // This deals out the two halves in turn, so that no list keeps its neighbor.
+  check("shuffling lists", () => {
+    half = outer.values.size / 2
+    array.sort_lists_by(1, list => list.path()[0] % half).values.sum() == total
+  })
+
   check("pad_values", () => array.pad_values(6, 0).values.sum() == total)
-  check("pad_lists", () => array.pad_lists(2, 6).counts(1).values.all(size => size == 6))
-  check("truncate", () => array.truncate(depth, 1).counts(depth - 1).values.all(size => size <= 1))
+  check("pad_lists", () => array.pad_lists(2, 6).counts(1) == outer.map(size => max(size, 6)))
+  check("truncate", () => {
+    [1, 100_000].all(limit => {
+      array.truncate(depth, limit).counts(depth - 1) == inner.map(size => min(size, limit))
+        and array.truncate(2, limit).counts(1) == outer.map(size => min(size, limit))
+    })
+  })
+
+  check("paths", () => {
+    array.lists(depth - 1).all(list => {
+      list.is_empty() or array.get(list.path() + [0]) == list.values()[0]
+    })
+  })
+
   check(
     "printing",
     () => "{array}".count("[")
       == List.filled_by(depth, at => at).sum(at => array.offsets(at).size - 1),
   )
+}
+
+// A call that copied the levels which it leaves alone would move 800 GB here.
+fn check_sharing() {
+  var offsets = List.filled(1_000_000, 0)
+  offsets.push(1)
+  array = Jagged<Int>.from_offsets([7], [offsets, [0, 1]])
+  Console.print("1 value beside a million lists, 100,000 times over")
+
+  check("map", () => repeatedly(() => array.map(n => n + 1).values == [8]))
+  check("reduce", () => repeatedly(() => array.reduce(2, values => values.sum()).values == [7]))
+  check("filter_values", () => repeatedly(() => array.filter_values(n => n > 7).values.is_empty()))
+  check("sort_values", () => repeatedly(() => array.sort_values().values == [7]))
+  check("truncate", () => repeatedly(() => array.truncate(3, 1).values == [7]))
+}
+
+fn repeatedly<E>(is_right: fn() -> Bool fails E) -> Bool fails E {
+  for _ in 0..100_000 {
+    if not is_right() { return false }
+  }
+
+  true
 }
 
 fn main() {
@@ -67,5 +132,7 @@ fn main() {
   }
 
   check_all(wide(order_count))
-  check_all(deep(100_000))
+  check_all(long(500_000))
+  check_all(deep(300_000))
+  check_sharing()
 }
