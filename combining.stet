@@ -56,6 +56,7 @@ pub fn Jagged.combine<T: Owned, U: Owned, V: Owned, E>(
 pub fn Jagged.broadcast_to<T: Owned + Copy, U: Owned>(self, deeper: Jagged<U>) -> Jagged<T>
     fails BadDepth | Mismatch {
   claim succeeds == (@depth() <= deeper.depth() and @shape.matches(deeper.shape))
+  claim if fails Mismatch(mismatch) { @shape.first_differs_at(deeper.shape, mismatch) }
   claim if succeeds { result.shape == deeper.shape }
   claim if succeeds {
     every path: List<Int> {

@@ -55,6 +55,7 @@ pub fn Jagged.filter_lists<T: Owned + Copy, E>(
 pub fn Jagged.select<T: Owned + Copy>(self, mask: Jagged<Bool>) -> Jagged<T>
     fails BadDepth | Mismatch {
   claim succeeds == (1 <= mask.depth() <= @depth() and @shape.matches(mask.shape))
+  claim if fails Mismatch(mismatch) { @shape.first_differs_at(mask.shape, mismatch) }
 
   check_depth(mask.depth(), 1, @depth())
   @check_match(mask)

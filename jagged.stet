@@ -9,7 +9,7 @@ pub module
 
 part views, nesting, combining, filtering, sorting, sizing
 
-import ./level { Level, Span, are_offsets }
+import ./level { Level, Span, are_offsets, is_first_bad_size }
 import ./picks { Picks }
 import ./refusals { check_depth }
 import ./shape { Shape, is_sound, matching_paths, value_is_under_its_path }

@@ -106,10 +106,19 @@ pub fn Level.matching_lists(self, other: Level, limit: Int) -> Int {
 
 pub data BadSize { list: Int }
 
+// Whether lists can have all these sizes: none is negative, and their total fits in an Int.
+pub spec fn are_sizes(sizes: [Int]) -> Bool {
+  sizes.all(size => size >= 0) and sizes.sum() <= Int.max_value()
+}
+
+pub spec fn is_first_bad_size(sizes: [Int], at: Int) -> Bool {
+  0 <= at < sizes.size and are_sizes(sizes[..at]) and not are_sizes(sizes[..at + 1])
+}
+
 // Returns the level whose lists have these sizes.
 pub fn Level.from_sizes(sizes: [Int]) -> Level fails BadSize {
-  claim succeeds == (sizes.all(size => size >= 0) and sizes.sum() <= Int.max_value())
-  claim if fails bad { 0 <= bad.list < sizes.size }
+  claim succeeds == are_sizes(sizes)
+  claim if fails bad { is_first_bad_size(sizes, bad.list) }
   claim if succeeds { result.list_count() == sizes.size }
   claim if succeeds {
     every at, offset in result.offsets { offset == sizes[..at].sum() }

@@ -28,6 +28,12 @@ pub fn Jagged.counts(self, depth: Int) -> Jagged<Int> fails BadDepth {
 // list at the same path here. If it doesn't, the Mismatch has that sum as its right size.
 pub fn Jagged.regroup<T: Owned + Copy>(self, counts: Jagged<Int>) -> Jagged<T>
     fails BadDepth | BadCount | Mismatch {
+  claim if fails BadCount(bad) {
+    counts.get(bad.path) == bad.count
+      and counts.shape.follow(bad.path, bad.path.size) is some(at)
+      and is_first_bad_size(counts.values, at)
+  }
+
   check_depth(counts.depth(), 1, @depth())
   Jagged { shape: @shape.regrouped(counts.shape, counts.values), values: @values }
 }

@@ -7,7 +7,7 @@ part paths
 
 must only panic explicitly
 
-import ./level { Level, Span, are_offsets, find_bad_offset }
+import ./level { Level, Span, are_offsets, find_bad_offset, is_first_bad_size }
 import ./picks { Picks }
 import ./refusals { BadCount, BadOffsets, Mismatch }
 
@@ -246,6 +246,13 @@ pub fn Shape.regrouped(self, outer: Shape, sizes: [Int]) -> Shape fails BadCount
   require 1 <= outer.depth() <= @depth(), sizes.size == outer.value_count()
   claim if succeeds {
     result.depth() == @depth() + 1 and result.value_count() == @value_count()
+  }
+
+  claim if fails BadCount(bad) {
+    bad.path.size == outer.depth()
+      and outer.follow(bad.path, outer.depth()) is some(at)
+      and is_first_bad_size(sizes, at)
+      and sizes[at] == bad.count
   }
 
   depth = outer.depth()
