@@ -8,3 +8,12 @@ pub fn flatten_then_regroup(array: Jagged<Int>, depth: Int) -> Jagged<Int> {
 
   array.flatten(depth).regroup(array.counts(depth))
 }
+
+// Counts that regroup accepts are followed exactly: the new lists have those sizes, and hold the
+// array's own items.
+pub fn regroup_then_flatten(array: Jagged<Int>, counts: Jagged<Int>) -> Bool {
+  claim if succeeds { result }
+
+  grouped = array.regroup(counts)
+  grouped.flatten(counts.depth()) == array and grouped.counts(counts.depth()) == counts
+}
