@@ -7,7 +7,7 @@
 
 pub module
 
-part views, nesting, combining, filtering, sorting, sizing
+part views, nesting, combining, filtering, sorting, sizing, proofs/stability
 
 import ./level { Level, Span, are_offsets, is_first_bad_size }
 import ./picks { Picks }
@@ -116,7 +116,7 @@ pub fn Jagged.reduce<T: Owned, U: Owned, E>(
 }
 
 // Returns the items that one of a level's lists holds.
-fn items_of<T: Owned>(level: Level, list: Int, items: [T]) -> [T] {
+fn items_of<T: Any>(level: Level, list: Int, items: [T]) -> [T] {
   from items
 
   items[level.offsets[list]..level.offsets[list + 1]]

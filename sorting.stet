@@ -10,7 +10,9 @@ pub fn Jagged.sort_values<T: Owned + Copy + Ordered>(self, order: Order = :ascen
   claim succeeds == (@depth() >= 1)
   claim if succeeds { result.shape == @shape }
   claim if succeeds {
-    every list in 0..@innermost_count() { is_permutation(result.innermost(list), @innermost(list)) }
+    every list in 0..@innermost_count() {
+      is_sorted_from(result.innermost(list), @innermost(list), value => value, order)
+    }
   }
 
   @sort_values_by(value => value, order)
@@ -26,6 +28,12 @@ pub fn Jagged.sort_values_by<T: Owned + Copy, K: Ordered, E>(
   claim if succeeds { result.shape == @shape }
   claim if succeeds {
     every list in 0..@innermost_count() { is_permutation(result.innermost(list), @innermost(list)) }
+  }
+
+  claim if E is nothing and succeeds {
+    every list in 0..@innermost_count() {
+      is_sorted_from(result.innermost(list), @innermost(list), key, order)
+    }
   }
 
   var values = copy @values
@@ -45,17 +53,19 @@ pub fn Jagged.sort_lists_by<T: Owned + Copy, K: Ordered + Copy, E>(
 
   check_depth(depth, 1, @depth() - 1)
   holders = @shape.levels[depth - 1]
-  keys = @map_views(depth, key)
-  var indexes = List.filled_by(keys.size, index => index)
-  sort_each(holders, edit indexes, index => keys[index], order)
+  var keyed = @map_views(depth, list => Keyed { key: key(list), index: list.index })
+  sort_each(holders, edit keyed, list => list.key, order)
 
-  var picks = Picks(indexes.size)
-  for index in indexes { picks.add(Span.one(index)) }
+  var picks = Picks(keyed.size)
+  for list in keyed { picks.add(Span.one(list.index)) }
   @picked(depth, holders, picks)
 }
 
+// A list's key, and its index before the sort.
+data Keyed<K> { key: K, index: Int }
+
 // Sorts the items within each of a level's lists.
-fn sort_each<T: Owned, K: Ordered, E>(
+fn sort_each<T: Any, K: Ordered, E>(
   lists: Level,
   edit items: [T],
   key: fn(T) -> K fails E,
@@ -68,19 +78,80 @@ fn sort_each<T: Owned, K: Ordered, E>(
     }
   }
 
+  claim if E is nothing {
+    every list in 0..lists.list_count() {
+      is_sorted_from(items_of(lists, list, items), items_of(lists, list, old items), key, order)
+    }
+  }
+
   for list in 0..lists.list_count() {
+    invariant identical(items[lists.offsets[list]..], (old items)[lists.offsets[list]..])
+    invariant every done in 0..list {
+      is_permutation(items_of(lists, done, items), items_of(lists, done, old items))
+    }
+
+    invariant if E is nothing {
+      every done in 0..list {
+        is_sorted_from(items_of(lists, done, items), items_of(lists, done, old items), key, order)
+      }
+    }
+
     start = lists.offsets[list]
     end = lists.offsets[list + 1]
     sort_in_order(edit items[start..end], key, order)
   }
 }
 
-fn sort_in_order<T: Owned, K: Ordered, E>(edit items: [T], key: fn(T) -> K fails E, order: Order)
+fn sort_in_order<T: Any, K: Ordered, E>(edit items: [T], key: fn(T) -> K fails E, order: Order)
     fails E {
   claim if succeeds { is_permutation(items, old items) }
+  claim if E is nothing { is_sorted_from(items, old items, key, order) }
 
   // Reversing before the sort as well as after it leaves ties in the order that they had.
   if order is :descending { items.reverse() }
+  spec unsorted = items
   items.sort_by(key)
+  spec ascending = items
+  prove if E is nothing { keeps_equal_keys(ascending, unsorted, key) } by {
+    sorting_keeps_equal_keys(ascending, unsorted, key)
+  }
+
   if order is :descending { items.reverse() }
+  prove if E is nothing and order is :descending { keeps_equal_keys(items, old items, key) } by {
+    reversing_keeps_equal_keys(ascending, old items, key)
+  }
+}
+
+// Whether `items` is what a stable sort makes of `original`.
+spec fn is_sorted_from<T: Exact, K: Ordered>(
+  items: [T],
+  original: [T],
+  key: fn(T) -> K,
+  order: Order,
+) -> Bool {
+  is_permutation(items, original)
+    and is_in_order(items, key, order)
+    and keeps_equal_keys(items, original, key)
+}
+
+// Whether no item's key belongs before that of an earlier item.
+spec fn is_in_order<T: Exact, K: Ordered>(items: [T], key: fn(T) -> K, order: Order) -> Bool {
+  every later in 0..items.size {
+    every earlier in 0..later {
+      match order {
+        :ascending => not (key(items[later]) < key(items[earlier]))
+        :descending => not (key(items[later]) > key(items[earlier]))
+      }
+    }
+  }
+}
+
+// Whether the items that share a key are in the order that they had.
+spec fn keeps_equal_keys<T: Exact, K: Ordered>(items: [T], original: [T], key: fn(T) -> K) -> Bool {
+  every shared: K {
+    identical(
+      items.filter(item => key(item) == shared),
+      original.filter(item => key(item) == shared),
+    )
+  }
 }
