@@ -7,9 +7,9 @@
 
 pub module
 
-part views, nesting, combining, filtering, sorting, sizing, proofs/stability
+part views, nesting, combining, filtering, sorting, sizing, trees, proofs/stability, proofs/picking
 
-import ./level { Level, Span, are_offsets, is_first_bad_size }
+import ./level { Level, Span, are_offsets, has_sizes, is_first_bad_size, items_line_up }
 import ./picks { Picks }
 import ./refusals { check_depth }
 import ./shape { Shape, is_sound, matching_paths, value_is_under_its_path }
@@ -137,8 +137,15 @@ fn Jagged.with_innermost(self, take lists: Level, take values: List<T>) -> Jagge
 
 // Returns an array with only the picked items at a depth, which `holders` puts into lists.
 fn Jagged.picked<T: Owned + Copy>(self, depth: Int, holders: Level, picks: Picks) -> Jagged<T> {
+  require 1 <= depth <= @depth(), picks.available == @shape.count_at(depth)
+  require holders.list_count() == @shape.count_at(depth - 1), holders.item_count() == picks.count
+  claim result.is_alike_above(self, depth) and result.shape.levels[depth - 1] == holders
+  claim identical(result.items(depth), @items_at(depth, picks.indexes()))
+
   (shape, values) = @shape.picked(depth, holders, picks)
-  Jagged { shape, values: values.of_values(@values) }
+  array = Jagged { shape, values: values.of_values(@values) }
+  proof picked_items_are_whole(self, array, depth, picks.indexes(), depth)
+  array
 }
 
 // The claims are written in terms of these definitions, which are never compiled.

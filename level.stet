@@ -1,5 +1,7 @@
 // One level of a jagged array: a row of lists, told apart by where each one's items start.
 
+part proofs/holding
+
 must only panic explicitly
 
 // List i holds the items from offsets[i] up to offsets[i + 1]. The offsets are frozen so that

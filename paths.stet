@@ -39,6 +39,18 @@ pub spec fn Shape.is_under(self, value: Int, depth: Int, item: Int) -> Bool {
     and @values_before(depth, item) <= value < @values_before(depth, item + 1)
 }
 
+// The items at depth `below` that are under some items at a depth, in the order of those.
+pub spec fn Shape.items_under(self, depth: Int, items: [Int], below: Int) -> [Int] {
+  require 0 <= depth <= below <= @depth()
+  decreases below
+
+  if below == depth {
+    items
+  } else {
+    @levels[below - 1].items_in(@items_under(depth, items, below - 1))
+  }
+}
+
 // Reading order: a list comes before its contents, and those come before the next list.
 pub spec fn comes_before(a: [Int], b: [Int]) -> Bool {
   (a.size < b.size and start_alike(a, b, a.size))

@@ -7,7 +7,7 @@ part paths
 
 must only panic explicitly
 
-import ./level { Level, Span, are_offsets, find_bad_offset, is_first_bad_size }
+import ./level { Level, Span, are_offsets, find_bad_offset, has_sizes, is_first_bad_size }
 import ./picks { Picks }
 import ./refusals { BadCount, BadOffsets, Mismatch }
 
@@ -273,11 +273,24 @@ pub fn Shape.picked(self, depth: Int, holders: Level, picks: Picks) -> (Shape, P
   claim result.0.depth() == @depth()
     and result.0.levels[..depth] == @levels[..depth - 1] + [holders]
   claim result.1.available == @value_count() and result.1.count == result.0.value_count()
+  claim result.1.indexes() == @items_under(depth, picks.indexes(), @depth())
+  claim every below in depth..@depth() {
+    has_sizes(
+      result.0.levels[below].offsets,
+      @levels[below],
+      @items_under(depth, picks.indexes(), below),
+    )
+  }
 
   var levels = copy @levels[..depth - 1], items = picks
   levels.push(holders)
   for below in depth..@depth() {
     invariant items.available == @count_at(below) and items.count == levels[below - 1].item_count()
+    invariant levels.size == below
+      and items.indexes() == @items_under(depth, picks.indexes(), below)
+    invariant every done in depth..below {
+      has_sizes(levels[done].offsets, @levels[done], @items_under(depth, picks.indexes(), done))
+    }
 
     (level, contents) = items.of_lists(@levels[below])
     levels.push(level)

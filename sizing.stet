@@ -50,11 +50,22 @@ pub fn Jagged.pad_lists<T: Owned + Copy>(self, depth: Int, size: Size) -> Jagged
 // depth.
 pub fn Jagged.truncate<T: Owned + Copy>(self, depth: Int, size: Size) -> Jagged<T> fails BadDepth {
   claim succeeds == (1 <= depth <= @depth())
+  claim if succeeds { result.is_alike_above(self, depth) }
+  claim if succeeds {
+    every holder in 0..@shape.count_at(depth - 1) {
+      identical(result.contents(depth - 1, holder), @contents(depth - 1, holder).first_items(size))
+    }
+  }
 
   check_depth(depth, 1, @depth())
   holders = @shape.levels[depth - 1]
   var picks = Picks(holders.item_count()), offsets: List<Int> = [0]
   for holder in 0..holders.list_count() {
+    invariant offsets.size == holder + 1 and are_offsets(offsets) and offsets[holder] == picks.count
+    invariant every done in 0..holder {
+      picks.indexes()[offsets[done]..offsets[done + 1]] == holders.items_of(done).first_items(size)
+    }
+
     start = holders.offsets[holder]
     picks.add(Span { start, end: start + min(holders.size_of(holder), size) })
     offsets.push(picks.count)
