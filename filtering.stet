@@ -46,6 +46,9 @@ pub fn Jagged.filter_lists<T: Owned + Copy, E>(
   keep: fn(ListView<T>) -> Bool fails E,
 ) -> Jagged<T> fails BadDepth | E {
   claim if E is nothing { succeeds == (1 <= depth < @depth()) }
+  claim if E is nothing and succeeds {
+    result.is_filtered_from(self, depth, @lists(depth).map(keep))
+  }
 
   check_depth(depth, 1, @depth() - 1)
   @kept(depth, @map_views(depth, keep))
@@ -56,6 +59,7 @@ pub fn Jagged.select<T: Owned + Copy>(self, mask: Jagged<Bool>) -> Jagged<T>
     fails BadDepth | Mismatch {
   claim succeeds == (1 <= mask.depth() <= @depth() and @shape.matches(mask.shape))
   claim if fails Mismatch(mismatch) { @shape.first_differs_at(mask.shape, mismatch) }
+  claim if succeeds { result.is_filtered_from(self, mask.depth(), mask.values) }
 
   check_depth(mask.depth(), 1, @depth())
   @check_match(mask)
@@ -63,10 +67,22 @@ pub fn Jagged.select<T: Owned + Copy>(self, mask: Jagged<Bool>) -> Jagged<T>
 }
 
 fn Jagged.kept<T: Owned + Copy>(self, depth: Int, is_kept: [Bool]) -> Jagged<T> {
+  require 1 <= depth <= @depth(), is_kept.size == @shape.count_at(depth)
+  claim result.is_filtered_from(self, depth, is_kept)
+
   holders = @shape.levels[depth - 1]
   var picks = Picks(holders.item_count()), offsets: List<Int> = [0]
   for holder in 0..holders.list_count() {
+    invariant offsets.size == holder + 1 and are_offsets(offsets) and offsets[holder] == picks.count
+    invariant every done in 0..holder {
+      picks.indexes()[offsets[done]..offsets[done + 1]] == flagged(holders.items_of(done), is_kept)
+    }
+
+    spec before = picks.indexes()
     for item in holders.offsets[holder]..holders.offsets[holder + 1] {
+      invariant picks.indexes()
+        == before + flagged(range_list(holders.offsets[holder], item), is_kept)
+
       if is_kept[item] { picks.add(Span.one(item)) }
     }
 
@@ -74,4 +90,21 @@ fn Jagged.kept<T: Owned + Copy>(self, depth: Int, is_kept: [Bool]) -> Jagged<T> 
   }
 
   @picked(depth, Level(offsets), picks)
+}
+
+// Whether each list that held items at a depth is still in its place, and has just those whose
+// flags are true, whole and in their order.
+spec fn Jagged.is_filtered_from(self, original: Jagged<T>, depth: Int, is_kept: [Bool]) -> Bool {
+  @is_alike_above(original, depth) and every holder in 0..original.shape.count_at(depth - 1) {
+    identical(
+      @contents(depth - 1, holder),
+      original.items_at(depth, flagged(original.shape.levels[depth - 1].items_of(holder), is_kept)),
+    )
+  }
+}
+
+spec fn flagged(indexes: [Int], flags: [Bool]) -> [Int] {
+  claim every index in result { indexes.has(index) }
+
+  indexes.filter(index => flags.get(index) == true)
 }

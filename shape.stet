@@ -133,9 +133,15 @@ pub fn Shape.path_of(self, depth: Int, index: Int) -> List<Int> {
 pub fn Shape.values_under(self, depth: Int, index: Int) -> Span {
   require 0 <= depth <= @depth(), 0 <= index < @count_at(depth)
   claim result.is_within(@value_count())
+  claim result.end - result.start == @values_before(depth, index + 1) - @values_before(depth, index)
+  claim result.start == result.end or result.start == @values_before(depth, index)
 
   var span = Span.one(index)
   for below in depth..@depth() {
+    invariant span.is_within(@count_at(below))
+    invariant @values_before(below, span.start) == @values_before(depth, index)
+    invariant @values_before(below, span.end) == @values_before(depth, index + 1)
+
     // Stopping here keeps empty lists from costing time at every level below them.
     if span.start == span.end { return Span { start: 0, end: 0 } }
     span = @levels[below].contents(span)

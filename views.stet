@@ -16,8 +16,23 @@ pub fn Jagged.list_at(self, path: [Int]) -> ListView<T>? {
 
 // Returns all the lists at a depth, in reading order.
 pub fn Jagged.lists(self, depth: Int) -> List<ListView<T>> fails BadDepth {
+  claim succeeds == (0 <= depth < @depth())
+  claim if succeeds { result.size == @shape.count_at(depth) }
+  claim if succeeds {
+    every index, list in result {
+      identical(list.array, self) and list.depth == depth and list.index == index
+    }
+  }
+
   check_depth(depth, 0, @depth() - 1)
-  List.filled_by(@shape.count_at(depth), index => ListView { array: self, depth, index })
+  List.filled_by(@shape.count_at(depth), index => @view(depth, index))
+}
+
+fn Jagged.view(self, depth: Int, index: Int) -> ListView<T> {
+  from self
+  proved require 0 <= depth < @depth(), 0 <= index < @shape.count_at(depth)
+
+  ListView { array: self, depth, index }
 }
 
 // Calls a function on each list at a depth, without holding all their views at once.
@@ -27,8 +42,12 @@ fn Jagged.map_views<T: Owned, U, E>(
   read_list: fn(ListView<T>) -> U fails E,
 ) -> List<U> fails E {
   require 0 <= depth < @depth()
+  claim if succeeds { result.size == @shape.count_at(depth) }
+  claim if E is nothing and succeeds {
+    every index, made in result { identical(made, read_list(@view(depth, index))) }
+  }
 
-  List.filled_by(@shape.count_at(depth), index => read_list(ListView { array: self, depth, index }))
+  List.filled_by(@shape.count_at(depth), index => read_list(@view(depth, index)))
 }
 
 // Returns the number of items that are directly in the list.
@@ -38,6 +57,8 @@ pub fn ListView.is_empty(self) -> Bool { @size() == 0 }
 
 // Returns all the values under the list, however deep they are.
 pub fn ListView.values(self) -> [T] {
+  claim @array.values_under(@depth, @index) is some(under) and identical(result, under)
+
   span = @array.shape.values_under(@depth, @index)
   @array.values[span.start..span.end]
 }
