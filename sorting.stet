@@ -50,15 +50,72 @@ pub fn Jagged.sort_lists_by<T: Owned + Copy, K: Ordered + Copy, E>(
   order: Order = :ascending,
 ) -> Jagged<T> fails BadDepth | E {
   claim if E is nothing { succeeds == (1 <= depth < @depth()) }
+  claim if succeeds { result.is_alike_above(self, depth) }
+  claim if succeeds {
+    every holder in 0..@shape.count_at(depth - 1) {
+      is_permutation(result.contents(depth - 1, holder), @contents(depth - 1, holder))
+    }
+  }
+
+  claim if E is nothing and succeeds {
+    result.is_sorted_by_keys(
+      self,
+      depth,
+      @lists(depth).map(list => Keyed { key: key(list), index: list.index }),
+      order,
+    )
+  }
 
   check_depth(depth, 1, @depth() - 1)
+  @sorted_by_keys(
+    depth,
+    @map_views(depth, list => Keyed { key: key(list), index: list.index }),
+    order,
+  )
+}
+
+fn Jagged.sorted_by_keys<T: Owned + Copy, K: Ordered + Copy>(
+  self,
+  depth: Int,
+  take keyed: List<Keyed<K>>,
+  order: Order,
+) -> Jagged<T> {
+  proved require 1 <= depth < @depth(), keyed.size == @shape.count_at(depth)
+  proved require every at, list in keyed { list.index == at }
+  claim result.is_sorted_by_keys(self, depth, old keyed, order)
+  claim every holder in 0..@shape.count_at(depth - 1) {
+    is_permutation(result.contents(depth - 1, holder), @contents(depth - 1, holder))
+  }
+
   holders = @shape.levels[depth - 1]
-  var keyed = @map_views(depth, list => Keyed { key: key(list), index: list.index })
   sort_each(holders, edit keyed, list => list.key, order)
+  prove every at in 0..keyed.size { 0 <= keyed[at].index < keyed.size } by {
+    stays_in_range(holders, keyed, old keyed, at)
+  }
 
   var picks = Picks(keyed.size)
-  for list in keyed { picks.add(Span.one(list.index)) }
-  @picked(depth, holders, picks)
+  for at, list in keyed {
+    invariant picks.indexes() == keyed[..at].map(done => done.index)
+
+    picks.add(Span.one(list.index))
+  }
+
+  array = @picked(depth, holders, picks)
+  prove every holder in 0..holders.list_count() {
+    is_permutation(array.contents(depth - 1, holder), @contents(depth - 1, holder))
+  } by {
+    lists_follow_their_keys(
+      @items(depth),
+      array.items(depth),
+      keyed,
+      old keyed,
+      holders.offsets[holder],
+      holders.offsets[holder + 1],
+    )
+  }
+
+  prove is_arranged_by(array.items(depth), @items(depth), keyed)
+  array
 }
 
 // A list's key, and its index before the sort.
@@ -153,5 +210,39 @@ spec fn keeps_equal_keys<T: Exact, K: Ordered>(items: [T], original: [T], key: f
       items.filter(item => key(item) == shared),
       original.filter(item => key(item) == shared),
     )
+  }
+}
+
+// Whether the lists at a depth have moved just as their keys do, if those are sorted within each
+// list that holds them.
+spec fn Jagged.is_sorted_by_keys<T: Owned, K: Ordered>(
+  self,
+  original: Jagged<T>,
+  depth: Int,
+  keys: [Keyed<K>],
+  order: Order,
+) -> Bool {
+  if not @is_alike_above(original, depth) { return false }
+  holders = original.shape.levels[depth - 1]
+  @shape.levels[depth - 1] == holders
+    and keys.size == holders.item_count()
+    and any sorted: List<Keyed<K>> {
+      is_arranged_by(@items(depth), original.items(depth), sorted)
+        and sorted.size == keys.size
+        and every holder in 0..holders.list_count() {
+          is_sorted_from(
+            items_of(holders, holder, sorted),
+            items_of(holders, holder, keys),
+            list => list.key,
+            order,
+          )
+        }
+    }
+}
+
+// Whether each item is the original that its key came from.
+spec fn is_arranged_by<T: Exact, K>(items: [T], original: [T], keys: [Keyed<K>]) -> Bool {
+  items.size == keys.size and every at, keyed in keys {
+    0 <= keyed.index < original.size and identical(items[at], original[keyed.index])
   }
 }

@@ -64,3 +64,50 @@ proof fn picked_lists_are_whole<T: Owned>(
     identical(picked.items(depth)[at], source.items(depth)[list])
   }
 }
+
+proof fn stays_in_range<K>(holders: Level, sorted: [Keyed<K>], keys: [Keyed<K>], at: Int) {
+  require sorted.size == keys.size, keys.size == holders.item_count(), 0 <= at < keys.size
+  require every place, keyed in keys { keyed.index == place }
+  require every holder in 0..holders.list_count() {
+    is_permutation(items_of(holders, holder, sorted), items_of(holders, holder, keys))
+  }
+
+  claim 0 <= sorted[at].index < keys.size
+
+  holder = holders.holder_of(at)
+  permutation_all(
+    items_of(holders, holder, sorted),
+    items_of(holders, holder, keys),
+    keyed => 0 <= keyed.index < keys.size,
+  )
+  prove identical(items_of(holders, holder, sorted)[at - holders.offsets[holder]], sorted[at])
+}
+
+proof fn lists_follow_their_keys<T: Exact, K>(
+  original: [T],
+  items: [T],
+  sorted: [Keyed<K>],
+  keys: [Keyed<K>],
+  start: Int,
+  end: Int,
+) {
+  require 0 <= start <= end <= keys.size, sorted.size == keys.size, original.size == keys.size
+  require every place, keyed in keys { keyed.index == place }
+  require is_arranged_by(items, original, sorted),
+    is_permutation(sorted[start..end], keys[start..end])
+  claim is_permutation(items[start..end], original[start..end])
+
+  permutation_map(
+    sorted[start..end],
+    keys[start..end],
+    keyed => original.get(keyed.index) else original[0],
+  )
+  prove identical(
+    sorted[start..end].map(keyed => original.get(keyed.index) else original[0]),
+    items[start..end],
+  )
+  prove identical(
+    keys[start..end].map(keyed => original.get(keyed.index) else original[0]),
+    original[start..end],
+  )
+}
