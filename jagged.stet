@@ -7,7 +7,15 @@
 
 pub module
 
-part views, nesting, combining, filtering, sorting, sizing, trees, proofs/stability, proofs/picking
+part views
+part nesting
+part combining
+part filtering
+part sorting
+part sizing
+part trees
+part proofs/stability
+part proofs/whole_lists
 
 import ./level { Level, Span, are_offsets, has_sizes, is_first_bad_size, items_line_up }
 import ./picks { Picks }

@@ -51,6 +51,31 @@ pub spec fn Shape.items_under(self, depth: Int, items: [Int], below: Int) -> [In
   }
 }
 
+// Whether new offsets give a holder its own lists at a depth, and then just enough empty ones.
+pub spec fn Shape.is_padded_at(
+  self,
+  depth: Int,
+  holder: Int,
+  size: Int,
+  holder_offsets: [Int],
+  list_offsets: [Int],
+) -> Bool {
+  require 1 <= depth < @depth(),
+    0 <= holder < @count_at(depth - 1),
+    holder + 1 < holder_offsets.size
+
+  start = @levels[depth - 1].offsets[holder]
+  end = @levels[depth - 1].offsets[holder + 1]
+  new_start = holder_offsets[holder]
+  new_end = holder_offsets[holder + 1]
+  0 <= new_start
+    and new_end < list_offsets.size
+    and new_end - new_start == max(end - start, size)
+    and every list in new_start..=new_end {
+      list_offsets[list] == @levels[depth].offsets[min(start + list - new_start, end)]
+    }
+}
+
 // Reading order: a list comes before its contents, and those come before the next list.
 pub spec fn comes_before(a: [Int], b: [Int]) -> Bool {
   (a.size < b.size and start_alike(a, b, a.size))

@@ -310,6 +310,17 @@ pub fn Shape.picked(self, depth: Int, holders: Level, picks: Picks) -> (Shape, P
 pub fn Shape.padded(self, depth: Int, size: Size) -> Shape {
   require 1 <= depth < @depth()
   claim result.depth() == @depth() and result.value_count() == @value_count()
+  claim result.levels[..depth - 1] == @levels[..depth - 1]
+  claim result.levels[depth + 1..] == @levels[depth + 1..]
+  claim every holder in 0..@count_at(depth - 1) {
+    @is_padded_at(
+      depth,
+      holder,
+      size,
+      result.levels[depth - 1].offsets,
+      result.levels[depth].offsets,
+    )
+  }
 
   holders = @levels[depth - 1]
   lists = @levels[depth]
@@ -317,6 +328,9 @@ pub fn Shape.padded(self, depth: Int, size: Size) -> Shape {
   for holder in 0..holders.list_count() {
     invariant holder_offsets.size == holder + 1 and holder_offsets[holder] == list_offsets.size - 1
     invariant list_offsets[list_offsets.size - 1] == lists.offsets[holders.offsets[holder]]
+    invariant every done in 0..holder {
+      @is_padded_at(depth, done, size, holder_offsets, list_offsets)
+    }
 
     held = holders.contents(Span.one(holder))
     list_offsets.extend(lists.offsets[held.start + 1..held.end + 1])

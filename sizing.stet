@@ -40,10 +40,31 @@ spec fn is_padded<T: Exact>(padded: [T], original: [T], size: Int, fill: T) -> B
 // Adds empty lists at a depth, until each list that holds them has at least `size`.
 pub fn Jagged.pad_lists<T: Owned + Copy>(self, depth: Int, size: Size) -> Jagged<T> fails BadDepth {
   claim succeeds == (1 <= depth < @depth())
-  claim if succeeds { identical(result.values, @values) }
+  claim if succeeds {
+    result.is_alike_above(self, depth) and identical(result.values, @values)
+  }
+
+  claim if succeeds {
+    every holder in 0..@shape.count_at(depth - 1) {
+      is_padded(
+        result.contents(depth - 1, holder),
+        @contents(depth - 1, holder),
+        size,
+        Item.list([]),
+      )
+    }
+  }
 
   check_depth(depth, 1, @depth() - 1)
-  Jagged { shape: @shape.padded(depth, size), values: @values }
+  array = Jagged { shape: @shape.padded(depth, size), values: @values }
+  proof same_items_below(array, depth + 1, self, depth + 1)
+  prove every holder in 0..@shape.count_at(depth - 1) {
+    is_padded(array.contents(depth - 1, holder), @contents(depth - 1, holder), size, Item.list([]))
+  } by {
+    padded_holder(array, self, depth, holder, size)
+  }
+
+  array
 }
 
 // Keeps only the first `size` items of each list, where the items are the lists or values at a

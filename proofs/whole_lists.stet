@@ -1,4 +1,4 @@
-// Why a list that's picked keeps all that's under it. Nothing here is compiled.
+// Why a list that's picked, moved or padded keeps all that's under it. Nothing here is compiled.
 
 part of jagged
 
@@ -109,5 +109,48 @@ proof fn lists_follow_their_keys<T: Exact, K>(
   prove identical(
     keys[start..end].map(keyed => original.get(keyed.index) else original[0]),
     original[start..end],
+  )
+}
+
+// The items at a depth depend only on the levels from there down, and on the values.
+proof fn same_items_below<T: Owned>(
+  left: Jagged<T>,
+  left_depth: Int,
+  right: Jagged<T>,
+  right_depth: Int,
+) {
+  require 0 <= left_depth <= left.depth(), 0 <= right_depth <= right.depth()
+  require left.shape.levels[left_depth..] == right.shape.levels[right_depth..]
+  require identical(left.values, right.values)
+  decreases left.depth() - left_depth
+  claim identical(left.items(left_depth), right.items(right_depth))
+
+  if left_depth < left.depth() {
+    same_items_below(left, left_depth + 1, right, right_depth + 1)
+  }
+}
+
+proof fn padded_holder<T: Owned>(
+  padded: Jagged<T>,
+  original: Jagged<T>,
+  depth: Int,
+  holder: Int,
+  size: Int,
+) {
+  require 1 <= depth < original.depth(), padded.is_alike_above(original, depth)
+  require 0 <= holder < original.shape.count_at(depth - 1)
+  require identical(padded.items(depth + 1), original.items(depth + 1))
+  require original.shape.is_padded_at(
+    depth,
+    holder,
+    size,
+    padded.shape.levels[depth - 1].offsets,
+    padded.shape.levels[depth].offsets,
+  )
+  claim is_padded(
+    padded.contents(depth - 1, holder),
+    original.contents(depth - 1, holder),
+    size,
+    Item.list([]),
   )
 }
