@@ -17,7 +17,9 @@ part trees
 part proofs/stability
 part proofs/whole_lists
 
-import ./level { Level, Span, are_offsets, has_sizes, is_first_bad_size, items_line_up }
+import ./level {
+  Level, Span, are_offsets, has_sizes, is_first_bad_size, items_in_span, items_line_up,
+}
 import ./picks { Picks }
 import ./refusals { check_depth }
 import ./shape { Shape, is_sound, matching_paths, value_is_under_its_path }
@@ -40,14 +42,24 @@ pub fn Jagged.scalar(take value: T) -> Jagged<T> {
 
 // Returns an array of depth 1.
 pub fn Jagged.from_list(take values: List<T>) -> Jagged<T> {
+  claim result.depth() == 1 and identical(result.innermost(0), old values)
+
   Jagged { shape: Shape.scalar().deepened(Level.single(values.size)), values }
 }
 
 // Returns an array of depth 2. For a deeper one, call expand on the result.
 pub fn Jagged.from_lists(take lists: List<List<T>>) -> Jagged<T> {
+  claim result.depth() == 2 and result.innermost_count() == (old lists).size
+  claim every at, list in old lists { identical(result.innermost(at), list) }
+
   outer = Shape.scalar().deepened(Level.single(lists.size))
   var values = List<T>(), offsets: List<Int> = [0]
-  for list in take lists {
+  for at, list in take lists {
+    invariant offsets.size == at + 1 and are_offsets(offsets) and offsets[at] == values.size
+    invariant every done in 0..at {
+      identical(values[offsets[done]..offsets[done + 1]], (old lists)[done])
+    }
+
     values.append(list)
     offsets.push(values.size)
   }
@@ -59,6 +71,13 @@ pub fn Jagged.from_lists(take lists: List<List<T>>) -> Jagged<T> {
 pub fn Jagged.from_offsets(take values: List<T>, offsets: [List<Int>]) -> Jagged<T>
     fails BadOffsets {
   claim succeeds == every at in 0..offsets.size { is_sound(offsets, at, (old values).size) }
+  claim if succeeds {
+    result.depth() == offsets.size + 1 and identical(result.values, old values)
+  }
+
+  claim if succeeds {
+    every at, given in offsets { result.shape.levels[at + 1].offsets == given }
+  }
 
   Jagged { shape: Shape.from_offsets(offsets, values.size), values }
 }
@@ -66,8 +85,23 @@ pub fn Jagged.from_offsets(take values: List<T>, offsets: [List<Int>]) -> Jagged
 // Replaces each value by a list, which makes the array one level deeper.
 pub fn Jagged.expand<T: Owned, U: Owned, E>(self, contents: fn(T) -> List<U> fails E) -> Jagged<U>
     fails E {
+  claim if succeeds {
+    result.depth() == @depth() + 1 and result.shape.levels[..@depth()] == @shape.levels
+  }
+
+  claim if E is nothing and succeeds {
+    every at, value in @values { identical(result.innermost(at), contents(value)) }
+  }
+
   var values = List<U>(), offsets: List<Int> = [0]
-  for value in @values {
+  for at, value in @values {
+    invariant offsets.size == at + 1 and are_offsets(offsets) and offsets[at] == values.size
+    invariant if E is nothing {
+      every done in 0..at {
+        identical(values[offsets[done]..offsets[done + 1]], contents(@values[done]))
+      }
+    }
+
     values.append(contents(value))
     offsets.push(values.size)
   }

@@ -9,13 +9,44 @@ pub fn Jagged.flatten<T: Owned + Copy>(self, depth: Int) -> Jagged<T> fails BadD
     result.depth() == @depth() - 1 and identical(result.values, @values)
   }
 
+  // The items that were two levels down from a list are now directly in it.
+  claim if succeeds {
+    result.shape.levels[..depth - 1] == @shape.levels[..depth - 1]
+  }
+
+  claim if succeeds {
+    every holder in 0..@shape.count_at(depth - 1) {
+      identical(
+        result.contents(depth - 1, holder),
+        @items_at(depth + 1, @shape.items_under(depth - 1, [holder], depth + 1)),
+      )
+    }
+  }
+
   check_depth(depth, 1, @depth() - 1)
-  Jagged { shape: @shape.flattened(depth), values: @values }
+  array = Jagged { shape: @shape.flattened(depth), values: @values }
+  proof same_items_below(array, depth, self, depth + 1)
+  prove every holder in 0..@shape.count_at(depth - 1) {
+    identical(
+      array.contents(depth - 1, holder),
+      @items_at(depth + 1, @shape.items_under(depth - 1, [holder], depth + 1)),
+    )
+  } by {
+    holders = @shape.levels[depth - 1]
+    prove @shape.items_under(depth - 1, [holder], depth) == [] + holders.items_of(holder)
+    items_in_span(@shape.levels[depth], [], holders.offsets[holder], holders.offsets[holder + 1])
+  }
+
+  array
 }
 
 // Replaces each list at a depth by the number of items that are directly in it.
 pub fn Jagged.counts(self, depth: Int) -> Jagged<Int> fails BadDepth {
   claim succeeds == (0 <= depth < @depth())
+  claim if succeeds { result.shape.levels == @shape.levels[..depth] }
+  claim if succeeds {
+    every list, count in result.values { count == @contents(depth, list).size }
+  }
 
   check_depth(depth, 0, @depth() - 1)
   Jagged { shape: @shape.down_to(depth), values: @shape.levels[depth].sizes() }

@@ -9,6 +9,12 @@ pub type ListView<T: Owned> { array: read Jagged<T>, depth: Int, index: Int }
 // Returns the list at a path, or none if the path doesn't lead to a list.
 pub fn Jagged.list_at(self, path: [Int]) -> ListView<T>? {
   from self
+  claim (result is none) == (@shape.size_at(path) is none)
+  claim if result is some(list) {
+    identical(list.array, self)
+      and list.depth == path.size
+      and @shape.follow(path, path.size) == list.index
+  }
 
   if path.size >= @depth() { return none }
   ListView { array: self, depth: path.size, index: try @shape.locate(path) }
@@ -51,7 +57,11 @@ fn Jagged.map_views<T: Owned, U, E>(
 }
 
 // Returns the number of items that are directly in the list.
-pub fn ListView.size(self) -> Int { @array.shape.levels[@depth].size_of(@index) }
+pub fn ListView.size(self) -> Int {
+  claim result == @array.contents(@depth, @index).size
+
+  @array.shape.levels[@depth].size_of(@index)
+}
 
 pub fn ListView.is_empty(self) -> Bool { @size() == 0 }
 
@@ -63,7 +73,11 @@ pub fn ListView.values(self) -> [T] {
   @array.values[span.start..span.end]
 }
 
-pub fn ListView.path(self) -> List<Int> { @array.shape.path_of(@depth, @index) }
+pub fn ListView.path(self) -> List<Int> {
+  claim result.size == @depth and @array.shape.follow(result, @depth) == @index
+
+  @array.shape.path_of(@depth, @index)
+}
 
 // An array prints as its nested lists would, as in [[1, 2], []].
 Jagged<T: Owned + Shown> is Shown {
