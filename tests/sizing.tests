@@ -1,3 +1,5 @@
+import sim
+import tasks
 import ../jagged { BadDepth, Jagged }
 import ./model { Tree, samples, three_deep }
 
@@ -18,6 +20,25 @@ test "a depth with nothing to pad or truncate is refused" {
   expect Jagged.scalar(1).pad_values(2, 0) fails BadDepth { depth: 0, .. }
   expect uneven().pad_lists(each(0, 3), 2) fails BadDepth { lowest: 1, highest: 2, .. }
   expect uneven().truncate(each(0, 4), 2) fails BadDepth { lowest: 1, highest: 3, .. }
+}
+
+test "a negative size panics" (below_zero: u8) {
+  sim.allow_panics(3)
+  size = -1 - Int(below_zero)
+  expect tasks.isolated(() => uneven().pad_values(size, 0)) fails tasks.StopReport {
+    reason: :panic,
+    ..,
+  }
+
+  expect tasks.isolated(() => uneven().pad_lists(2, size)) fails tasks.StopReport {
+    reason: :panic,
+    ..,
+  }
+
+  expect tasks.isolated(() => uneven().truncate(2, size)) fails tasks.StopReport {
+    reason: :panic,
+    ..,
+  }
 }
 
 // Returns the small sizes, and those around the longest list of the items at a depth.

@@ -18,6 +18,10 @@ test "a NaN sorts as the largest number" {
   numbers = Jagged<F64>.from_lists([[2.0, 0.0 / 0.0, 1.0]])
   expect "{numbers.sort_values()}" == "[[1, 2, NaN]]"
   expect "{numbers.sort_values(:descending)}" == "[[NaN, 2, 1]]"
+
+  lists = Jagged<F64>.from_lists([[2.0], [0.0 / 0.0], [1.0]])
+  expect "{lists.sort_lists_by(1, list => list.values()[0])}" == "[[1], [2], [NaN]]"
+  expect "{lists.sort_lists_by(1, list => list.values()[0], :descending)}" == "[[NaN], [2], [1]]"
 }
 
 test "a sorted list takes its contents along" {
@@ -48,4 +52,13 @@ test "sorting at each depth agrees with the model" (seed: u64, order: Order) {
       expect sorted == tree.changed_at(at - 1, list => sorted_list(list, order)).to_array(depth)
     }
   }
+}
+
+// The proofs are for Ints, and std sorts texts by another method.
+test "texts sort as they would in plain lists" (lists: List<List<Text>>) {
+  array = Jagged.from_lists(lists)
+  expect array.sort_values() == Jagged.from_lists(lists.map(list => list.sorted()))
+  expect array.sort_values(:descending)
+    == Jagged.from_lists(lists.map(list => list.sorted().reversed()))
+  expect array.sort_lists_by(1, list => list.values()) == Jagged.from_lists(lists.sorted())
 }
