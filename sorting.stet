@@ -80,8 +80,8 @@ fn Jagged.sorted_by_keys<T: Owned + Copy, K: Ordered + Copy>(
   take keyed: List<Keyed<K>>,
   order: Order,
 ) -> Jagged<T> {
-  proved require 1 <= depth < @depth(), keyed.size == @shape.count_at(depth)
-  proved require every at, list in keyed { list.index == at }
+  require 1 <= depth < @depth(), keyed.size == @shape.count_at(depth)
+  require every at, list in keyed { list.index == at }
   claim result.is_sorted_by_keys(self, depth, old keyed, order)
   claim every holder in 0..@shape.count_at(depth - 1) {
     is_permutation(result.contents(depth - 1, holder), @contents(depth - 1, holder))

@@ -36,7 +36,7 @@ pub fn Jagged.lists(self, depth: Int) -> List<ListView<T>> fails BadDepth {
 
 fn Jagged.view(self, depth: Int, index: Int) -> ListView<T> {
   from self
-  proved require 0 <= depth < @depth(), 0 <= index < @shape.count_at(depth)
+  require 0 <= depth < @depth(), 0 <= index < @shape.count_at(depth)
 
   ListView { array: self, depth, index }
 }
