@@ -56,9 +56,6 @@ pub fn Jagged.from_lists(take lists: List<List<T>>) -> Jagged<T> {
   var values = List<T>(), offsets: List<Int> = [0]
   for at, list in take lists {
     invariant offsets.size == at + 1 and are_offsets(offsets) and offsets[at] == values.size
-    invariant every done in 0..at {
-      identical(values[offsets[done]..offsets[done + 1]], (old lists)[done])
-    }
 
     values.append(list)
     offsets.push(values.size)
@@ -96,11 +93,6 @@ pub fn Jagged.expand<T: Owned, U: Owned, E>(self, contents: fn(T) -> List<U> fai
   var values = List<U>(), offsets: List<Int> = [0]
   for at, value in @values {
     invariant offsets.size == at + 1 and are_offsets(offsets) and offsets[at] == values.size
-    invariant if E is nothing {
-      every done in 0..at {
-        identical(values[offsets[done]..offsets[done + 1]], contents(@values[done]))
-      }
-    }
 
     values.append(contents(value))
     offsets.push(values.size)

@@ -68,7 +68,6 @@ pub fn Picks.of_lists(self, level: Level) -> (Level, Picks) {
     invariant offsets.size == 1 + @spans[..at].sum(span => span.end - span.start)
     invariant are_offsets(offsets) and offsets[offsets.size - 1] == contents.count
     invariant contents.indexes() == level.items_in(indexes_in(@spans[..at]))
-    invariant has_sizes(offsets, level, indexes_in(@spans[..at]))
     invariant cost.steps() <= 2 * (offsets.size - 1)
 
     spec done = indexes_in(@spans[..at])
@@ -78,7 +77,6 @@ pub fn Picks.of_lists(self, level: Level) -> (Level, Picks) {
       invariant offsets.size == size_before + list - lists.start
       invariant are_offsets(offsets) and offsets[offsets.size - 1] == level.offsets[list] + shift
       invariant has_sizes(offsets, level, done + range_list(lists.start, list))
-      invariant cost.steps() <= 2 * (size_before - 1) + 1 + list - lists.start
 
       offsets.push(level.offsets[list + 1] + shift)
     }
@@ -101,13 +99,11 @@ pub fn Picks.of_values<T: Copy>(self, values: [T]) -> List<T> {
   picked.reserve(@count)
   for at, run in @spans {
     invariant picked.size == @spans[..at].sum(span => span.end - span.start)
-    invariant picked.size == indexes_in(@spans[..at]).size
     invariant every place, index in indexes_in(@spans[..at]) {
       identical(picked[place], values[index])
     }
 
     picked.extend(values[run.start..run.end])
-    prove indexes_in(@spans[..at + 1]) == indexes_in(@spans[..at]) + range_list(run.start, run.end)
   }
 
   picked

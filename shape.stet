@@ -46,7 +46,6 @@ pub fn Shape.from_offsets(offsets: [List<Int>], value_count: Size) -> Shape fail
 
   var levels: List<Level> = [Level.single(count_described(offsets, 0, value_count))]
   for at, given in offsets {
-    invariant levels.size == at + 1 and fit_together(levels)
     invariant levels[at].item_count() == count_described(offsets, at, value_count)
 
     if given[given.size - 1] != count_described(offsets, at + 1, value_count) {
@@ -146,11 +145,9 @@ pub fn Shape.values_under(self, depth: Int, index: Int) -> Span {
 
   var span = Span.one(index)
   for below in depth..@depth() {
-    invariant span.is_within(@count_at(below))
     invariant @values_before(below, span.start) == @values_before(depth, index)
     invariant @values_before(below, span.end) == @values_before(depth, index + 1)
     invariant @items_under(depth, [index], below) == range_list(span.start, span.end)
-    invariant every above in depth..below { @items_under(depth, [index], above).size > 0 }
 
     // Stopping here keeps empty lists from costing time at every level below them.
     if span.start == span.end { return Span { start: 0, end: 0 } }
@@ -303,11 +300,9 @@ pub fn Shape.picked(self, depth: Int, holders: Level, picks: Picks) -> (Shape, P
   levels.push(holders)
   for below in depth..@depth() {
     invariant items.available == @count_at(below) and items.count == levels[below - 1].item_count()
-    invariant levels.size == below
-      and items.indexes() == @items_under(depth, picks.indexes(), below)
-    invariant every done in depth..below {
-      has_sizes(levels[done].offsets, @levels[done], @items_under(depth, picks.indexes(), done))
-    }
+
+    // At each depth, the picked items are exactly those under the ones that were picked first.
+    invariant items.indexes() == @items_under(depth, picks.indexes(), below)
 
     (level, contents) = items.of_lists(@levels[below])
     levels.push(level)

@@ -74,6 +74,7 @@ pub fn Jagged.sort_lists_by<T: Owned + Copy, K: Ordered + Copy, E>(
   )
 }
 
+// Moves the lists at a depth into the order of their keys, which are given in reading order.
 fn Jagged.sorted_by_keys<T: Owned + Copy, K: Ordered + Copy>(
   self,
   depth: Int,
@@ -89,9 +90,6 @@ fn Jagged.sorted_by_keys<T: Owned + Copy, K: Ordered + Copy>(
 
   holders = @shape.levels[depth - 1]
   sort_each(holders, edit keyed, list => list.key, order)
-  prove every at in 0..keyed.size { 0 <= keyed[at].index < keyed.size } by {
-    stays_in_range(holders, keyed, old keyed, at)
-  }
 
   var picks = Picks(keyed.size)
   for at, list in keyed {
@@ -147,6 +145,7 @@ fn sort_each<T: Any, K: Ordered, E>(
       is_permutation(items_of(lists, done, items), items_of(lists, done, old items))
     }
 
+    // The lists that are done stay sorted, since each sort touches only its own list.
     invariant if E is nothing {
       every done in 0..list {
         is_sorted_from(items_of(lists, done, items), items_of(lists, done, old items), key, order)

@@ -34,14 +34,7 @@ pub proof fn items_in_span(level: Level, earlier: [Int], start: Int, end: Int) {
   claim level.items_in(earlier + range_list(start, end))
     == level.items_in(earlier) + range_list(level.offsets[start], level.offsets[end])
 
-  if start < end {
-    items_in_span(level, earlier, start, end - 1)
-    all = earlier + range_list(start, end)
-    prove all[..all.size - 1] == earlier + range_list(start, end - 1)
-    prove range_list(level.offsets[start], level.offsets[end])
-      == range_list(level.offsets[start], level.offsets[end - 1])
-        + range_list(level.offsets[end - 1], level.offsets[end])
-  }
+  if start < end { items_in_span(level, earlier, start, end - 1) }
 }
 
 // If some lists are laid end to end, each one's place among their items holds its own.

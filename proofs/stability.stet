@@ -34,11 +34,6 @@ proof fn sorting_keeps_equal_keys<T: Exact, K: Ordered>(
   claim keeps_equal_keys(items, original, key)
 
   sources = ranking(original.map(key), original.size)
-  prove every j in 0..sources.size {
-    every i in 0..j {
-      if key(original[sources[i]]) == key(original[sources[j]]) { sources[i] < sources[j] }
-    }
-  }
 
   ranked = sources.map(source => original[source])
   keeps_ties_by_indexes(ranked, original, sources, (a, b) => key(a) < key(b))
@@ -65,23 +60,19 @@ proof fn filter_ignores_other_moves<T: Exact>(original: [T], sources: [Int], kee
 
   claim identical(sources.map(source => original[source]).filter(keep), original.filter(keep))
 
+  // The places that the kept items came from rise in both orders, so they are the same list.
   all = range_list(0, original.size)
   moved = sources.filter(source => is_kept(original, source, keep))
   unmoved = all.filter(source => is_kept(original, source, keep))
-  filter_is(sources, source => is_kept(original, source, keep))
-  filter_is(all, source => is_kept(original, source, keep))
   prove every source in 0..original.size {
     all[source] == source and all.has(source) and sources.has(source)
   }
 
   prove every source in moved { unmoved.has(source) }
-  prove every source in unmoved { moved.has(source) }
   filter_rises(sources, source => is_kept(original, source, keep))
-  filter_rises(all, source => is_kept(original, source, keep))
   same_members_sorted(moved, unmoved, (a, b) => a < b)
   prove identical(all.map(source => original[source]), original)
   filter_by_sources(original, sources, keep)
-  filter_by_sources(original, all, keep)
 }
 
 spec fn is_kept<T: Exact>(original: [T], source: Int, keep: fn(T) -> Bool) -> Bool {
@@ -101,15 +92,9 @@ proof fn filter_rises(numbers: [Int], keep: fn(Int) -> Bool) {
   if numbers.last() is some(last) {
     rest = numbers[..numbers.size - 1]
     filter_rises(rest, keep)
-    filter_is(rest, keep)
-    prove numbers == rest + [last]
-    filter_join(rest, [last], keep)
     prove if keep(last) {
       every number in rest.filter(keep) { number < last }
     }
-
-    prove numbers.filter(keep)
-      == if keep(last) { rest.filter(keep) + [last] } else { rest.filter(keep) }
   }
 }
 
@@ -121,6 +106,7 @@ proof fn filter_by_sources<T: Exact>(original: [T], sources: [Int], keep: fn(T) 
   )
 }
 
+// A descending sort reverses its items, sorts them and reverses them again.
 proof fn reversing_keeps_equal_keys<T: Exact, K: Ordered>(
   items: [T],
   original: [T],
@@ -136,8 +122,6 @@ proof fn reversing_keeps_equal_keys<T: Exact, K: Ordered>(
     )
   } by {
     filter_reversed(items, item => key(item) == shared)
-    filter_reversed(original, item => key(item) == shared)
-    reversed_twice(original.filter(item => key(item) == shared))
   }
 }
 
@@ -147,10 +131,7 @@ proof fn filter_reversed<T: Exact>(items: [T], keep: fn(T) -> Bool) {
 
   if items.size > 0 {
     filter_reversed(items[1..], keep)
-    prove identical(items, [items[0]] + items[1..])
-    prove identical(items.reversed(), items[1..].reversed() + [items[0]])
     filter_join([items[0]], items[1..], keep)
     filter_join(items[1..].reversed(), [items[0]], keep)
-    reversed_join([items[0]].filter(keep), items[1..].filter(keep))
   }
 }

@@ -56,33 +56,13 @@ proof fn picked_lists_are_whole<T: Owned>(
   claim identical(picked.items(depth), source.items_at(depth, lists))
 
   items_line_up(picked.shape.levels[depth].offsets, source.shape.levels[depth], lists)
-  prove every at, list in lists {
-    identical(picked.contents(depth, at), source.contents(depth, list))
-  }
 
   prove every at, list in lists {
     identical(picked.items(depth)[at], source.items(depth)[list])
   }
 }
 
-proof fn stays_in_range<K>(holders: Level, sorted: [Keyed<K>], keys: [Keyed<K>], at: Int) {
-  require sorted.size == keys.size, keys.size == holders.item_count(), 0 <= at < keys.size
-  require every place, keyed in keys { keyed.index == place }
-  require every holder in 0..holders.list_count() {
-    is_permutation(items_of(holders, holder, sorted), items_of(holders, holder, keys))
-  }
-
-  claim 0 <= sorted[at].index < keys.size
-
-  holder = holders.holder_of(at)
-  permutation_all(
-    items_of(holders, holder, sorted),
-    items_of(holders, holder, keys),
-    keyed => 0 <= keyed.index < keys.size,
-  )
-  prove identical(items_of(holders, holder, sorted)[at - holders.offsets[holder]], sorted[at])
-}
-
+// If some keys only changed places among themselves, so did the items that they came from.
 proof fn lists_follow_their_keys<T: Exact, K>(
   original: [T],
   items: [T],
@@ -97,6 +77,7 @@ proof fn lists_follow_their_keys<T: Exact, K>(
     is_permutation(sorted[start..end], keys[start..end])
   claim is_permutation(items[start..end], original[start..end])
 
+  // Each side is its keys, with each key replaced by its item.
   permutation_map(
     sorted[start..end],
     keys[start..end],
@@ -105,10 +86,6 @@ proof fn lists_follow_their_keys<T: Exact, K>(
   prove identical(
     sorted[start..end].map(keyed => original.get(keyed.index) else original[0]),
     items[start..end],
-  )
-  prove identical(
-    keys[start..end].map(keyed => original.get(keyed.index) else original[0]),
-    original[start..end],
   )
 }
 
