@@ -23,4 +23,5 @@
 - `reduce` gives its closure an empty slice for a list with no values, so `max` gives none there.
 - A NaN sorts as the largest number.
 - An array of depth 0 has no list, so filtering, sorting or padding its value fails with BadDepth.
-- A negative size for padding or truncating is the caller's bug, and panics.
+- A size for padding or truncating that's negative, or above 2^56, is the caller's bug, and panics.
+- If a sort's key would fail on several items, the failure that's passed on may be from any of them.

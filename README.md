@@ -53,16 +53,38 @@ The closures of `filter_lists` and `sort_lists_by` are given a view. Any closure
 Apart from sorts, a call on a whole array takes time in proportion to the values and lists that it reads and makes. Arrays share the levels that a call leaves alone, but not their values. Memory is the only limit on size and depth.
 
 ## What's proved
-The proofs are checked for arrays of Int, and those about what a closure returns are for closures that can't fail.
+The proofs are checked for arrays of Int, with Int keys. Those about what a closure returns are for closures that can't fail and have no effects. They say nothing about a call that panics.
+
+**Building and reading**
 - Every array is well formed: each value and each inner list is in exactly one list. `from_offsets` accepts exactly the offsets that describe such an array.
+- `from_list`, `from_lists`, `from_offsets` and `expand` hold just what they were given, in order.
+- `get` and `list_at` find what's at a path. A view gives its own list's size, path and values.
+
+**Mapping, filtering, sorting and padding**
 - Mapping and sorting values leave every list in its place and at its size. Filtering values leaves every list in its place, and each innermost list holds exactly those of its values that passed, in order.
-- Flattening a level and regrouping by its counts is never refused, and restores the original.
-- `combine` succeeds exactly when the shared levels match. Its refusal names a path where the two lists' sizes differ, and no list before it differs.
-- `combine` and `broadcast_to` pair each value of the deeper array with the value on the same path in the other.
+- `filter_lists` and `select` keep exactly the items that passed, and `truncate` keeps each list's first items, up to the size. Each stays in its own list and in order, with all that's under it.
+- All three sorts put each list's own items in the order of their keys, in either direction, and items with equal keys keep their order. A list that moves takes along all that's under it.
+- Padding adds just enough fill, or just enough empty lists, after each list's own items.
+
+**Flattening, reducing and combining**
+- `flatten` puts what was two levels down from each list directly in it, and `counts` gives each list's size.
+- Flattening a level and regrouping by its counts is never refused, and restores the original. If `regroup` accepts other counts, its new lists have those sizes and hold the array's own items.
 - `reduce` gives each list exactly the values whose paths go through it.
-- Sorting values keeps each list's own values, and padding values adds just enough fill after them.
+- `combine`, `check_match`, `broadcast_to` and `select` succeed exactly when the shared levels match, if the depths suit the call. Their Mismatch has the two lists' sizes at its path, each on its own side. Those differ, and no list before it differs.
+- `combine` and `broadcast_to` pair each value of the deeper array with the value on the same path in the other.
+- A BadCount has the path and the value of the first count that no list could have.
+
+**Time**
+- A view's `values()` takes no steps at the levels below the one where its list runs out of items. When whole lists are filtered, sorted or truncated, finding a level's new offsets takes at most two steps for each list that's kept there. No whole call has a proved limit.
 
 ## What's only tested
-These are compared with a plain tree of lists, on random arrays of depths 0 to 5: the order that the sorts give, what `filter_lists`, `select`, `sort_lists_by`, `pad_lists`, `truncate`, `expand`, `flatten` and `counts` return, `regroup` with other counts, views and printing. `from_list` and `from_lists` are tested by examples. test/large.stet runs the main calls on 1.8 million values, and on an array of depth 100,000.
+- **Refusals:** what a BadDepth or a BadOffsets says, which other counts `regroup` accepts, and what its Mismatch says.
+- **Closures:** that each call passes on its closure's failure, and that `reduce` calls its closure just once for each list.
+- **Printing,** `offsets`, and a view's `is_empty()`.
+- **Other types:** texts and floats have a few tests, which include where a NaN sorts.
+- **Time:** test/large.stet runs the main calls on 1.8 million values, on lists of 500,000 items and on an array of depth 300,000. It fails if a check takes 5 s of CPU time, where the slowest takes under 0.2 s. That catches a quadratic call, or a `map`, `reduce`, filter, sort or truncation of values that copies the levels above them. It wouldn't catch a call that's just a few times slower.
 
-Some indexes inside the package are checked at run time, and only a bug of ours could fail one.
+The calls are also compared with a plain tree of lists, on random arrays of depths 0 to 5. Up to depth 3, those have lists of up to 70 items.
+
+## What's checked at run time
+The size that's given for padding or truncating is checked, and a bad one panics. So are some indexes and requirements inside the package, but only a bug of ours could fail one of those.
