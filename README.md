@@ -75,7 +75,7 @@ The proofs are checked for arrays of Int, with Int keys. Those about what a clos
 - A BadCount has the path and the value of the first count that no list could have.
 
 **Time**
-- A view's `values()` takes no steps at the levels below the one where its list runs out of items. When whole lists are filtered, sorted or truncated, finding a level's new offsets takes at most two steps for each list that's kept there. No whole call has a proved limit.
+- A view's `values()` goes down a level only while it has items left. Filtering, sorting and truncating never carry an empty run of items down to the next level. How long a call takes is only tested.
 
 ## What's only tested
 - **Refusals:** what a BadDepth or a BadOffsets says, which other counts `regroup` accepts, and what its Mismatch says.

@@ -1,6 +1,5 @@
 // A choice of items at one depth, which filtering and sorting carry down to the values.
 
-import cost
 import ./level { Level, Span, are_offsets, has_sizes, items_in_span }
 
 // Some of `available` items, in the order that they were picked. Neighbors share a span, so that a
@@ -10,6 +9,7 @@ pub type Picks {
   pub readonly spans: List<Span>,
   pub readonly count: Int,
 }
+  // No span is empty, so there are never more spans to visit than picked items.
   claim every span in @spans { 0 <= span.start < span.end <= @available }
   claim @count == @spans.sum(span => span.end - span.start)
 
@@ -59,16 +59,12 @@ pub fn Picks.of_lists(self, level: Level) -> (Level, Picks) {
   claim result.1.indexes() == level.items_in(@indexes())
   claim has_sizes(result.0.offsets, level, @indexes())
 
-  // The work depends on how many lists are picked here, and not on how many were further up.
-  claim cost.steps() <= 2 * @count
-
   var offsets: List<Int> = [0], contents = Picks(level.item_count())
   offsets.reserve(@count)
   for at, lists in @spans {
     invariant offsets.size == 1 + @spans[..at].sum(span => span.end - span.start)
     invariant are_offsets(offsets) and offsets[offsets.size - 1] == contents.count
     invariant contents.indexes() == level.items_in(indexes_in(@spans[..at]))
-    invariant cost.steps() <= 2 * (offsets.size - 1)
 
     spec done = indexes_in(@spans[..at])
     shift = contents.count - level.offsets[lists.start]

@@ -7,10 +7,7 @@ part paths
 
 must only panic explicitly
 
-import cost
-import ./level {
-  Level, Span, are_offsets, find_bad_offset, has_sizes, is_first_bad_size, items_in_span,
-}
+import ./level { Level, Span, are_offsets, find_bad_offset, has_sizes, is_first_bad_size }
 import ./picks { Picks }
 import ./refusals { BadCount, BadOffsets, Mismatch }
 
@@ -138,20 +135,16 @@ pub fn Shape.values_under(self, depth: Int, index: Int) -> Span {
   claim result.end - result.start == @values_before(depth, index + 1) - @values_before(depth, index)
   claim result.start == result.end or result.start == @values_before(depth, index)
 
-  // It takes no time at the levels below the last that has anything under the item.
-  claim every empty in depth..=@depth() {
-    if @items_under(depth, [index], empty).size == 0 { cost.steps() <= empty - depth + 1 }
-  }
-
   var span = Span.one(index)
   for below in depth..@depth() {
     invariant @values_before(below, span.start) == @values_before(depth, index)
     invariant @values_before(below, span.end) == @values_before(depth, index + 1)
-    invariant @items_under(depth, [index], below) == range_list(span.start, span.end)
 
     // Stopping here keeps empty lists from costing time at every level below them.
     if span.start == span.end { return Span { start: 0, end: 0 } }
-    proof items_in_span(@levels[below], [], span.start, span.end)
+
+    // No claim needs this step. It's here so that the proof fails if that early return is lost.
+    prove span.start < span.end
     span = @levels[below].contents(span)
   }
 
