@@ -15,5 +15,9 @@ pub fn regroup_then_flatten(array: Jagged<Int>, counts: Jagged<Int>) -> Bool {
   claim if succeeds { result }
 
   grouped = array.regroup(counts)
-  grouped.flatten(counts.depth()) == array and grouped.counts(counts.depth()) == counts
+
+  // Only regroup may refuse. If these calls passed a failure on, it would meet the claim.
+  flat = grouped.flatten(counts.depth()) catch _ { return false }
+  sizes = grouped.counts(counts.depth()) catch _ { return false }
+  flat == array and sizes == counts
 }
