@@ -1,5 +1,8 @@
 // The package's laws, each proved by making the calls that a user would. Nothing imports this file.
-import ./jagged { Jagged }
+
+part proofs/never_panics
+
+import ./jagged { Jagged, ListView, Order }
 
 // Flattening a level and regrouping by its counts restores the original, and is never refused.
 pub fn flatten_then_regroup(array: Jagged<Int>, depth: Int) -> Jagged<Int> {

@@ -1,0 +1,66 @@
+// The other claims are about calls that return, so a call that panicked would meet them all. These
+// make the calls with any arguments, and with closures that don't panic. They catch each refusal,
+// so that one call's success says nothing about the next one's arguments.
+
+part of proved
+
+pub fn build(array: Jagged<Int>, value: Int, values: List<Int>, lists: List<List<Int>>) {
+  claim never panics
+
+  _ = Jagged.scalar(value)
+  _ = Jagged.from_list(values)
+  _ = Jagged.from_lists(lists)
+  _ = Jagged.from_offsets(values, lists) catch _ {}
+  _ = array.expand(n => lists.get(n) else values)
+}
+
+pub fn look(array: Jagged<Int>, depth: Int, path: [Int]) {
+  claim never panics
+
+  _ = array.offsets(depth) catch _ {}
+  _ = array.get(path)
+  _ = array.list_at(path)
+  _ = array.lists(depth) catch _ {}
+}
+
+pub fn look_at_list(list: ListView<Int>) {
+  claim never panics
+
+  _ = list.size()
+  _ = list.is_empty()
+  _ = list.values()
+  _ = list.path()
+}
+
+pub fn change_values(array: Jagged<Int>, answers: [Int], order: Order) {
+  claim never panics
+
+  _ = array.map(n => answers.get(n) else n)
+  _ = array.filter_values(n => answers.has(n)) catch _ {}
+  _ = array.sort_values(order) catch _ {}
+  _ = array.sort_values_by(n => answers.get(n) else n, order) catch _ {}
+}
+
+pub fn pad(array: Jagged<Int>, depth: Int, size: Size, fill: Int) {
+  claim never panics
+
+  _ = array.pad_values(size, fill) catch _ {}
+  _ = array.pad_lists(depth, size) catch _ {}
+}
+
+pub fn change_depth(array: Jagged<Int>, depth: Int, counts: Jagged<Int>) {
+  claim never panics
+
+  _ = array.reduce(depth, all => all.size) catch _ {}
+  _ = array.counts(depth) catch _ {}
+  _ = array.flatten(depth) catch _ {}
+  _ = array.regroup(counts) catch _ {}
+}
+
+pub fn line_up(array: Jagged<Int>, other: Jagged<Int>) {
+  claim never panics
+
+  array.check_match(other) catch _ {}
+  _ = array.combine(other, (left, right) => max(left, right)) catch _ {}
+  _ = array.broadcast_to(other) catch _ {}
+}
