@@ -3,6 +3,7 @@
 part proofs/never_panics
 
 import ./jagged { Jagged, ListView, Order }
+import ./picks { Picks }
 
 // Flattening a level and regrouping by its counts restores the original, and is never refused.
 pub fn flatten_then_regroup(array: Jagged<Int>, depth: Int) -> Jagged<Int> {

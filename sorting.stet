@@ -91,6 +91,13 @@ fn Jagged.sorted_by_keys<T: Owned + Copy, K: Ordered + Copy>(
   holders = @shape.levels[depth - 1]
   sort_each(holders, edit keyed, list => list.key, order)
 
+  // The sort only moved each key within its holder, so every index is still a list's.
+  prove every at, list in keyed { 0 <= list.index < keyed.size } by {
+    holder = holders.holder_of(at)
+    prove items_of(holders, holder, keyed)[at - holders.offsets[holder]] == list
+    prove items_of(holders, holder, old keyed).has(list)
+  }
+
   var picks = Picks(keyed.size)
   for at, list in keyed {
     invariant picks.indexes() == keyed[..at].map(done => done.index)

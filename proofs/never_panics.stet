@@ -23,6 +23,12 @@ pub fn look(array: Jagged<Int>, depth: Int, path: [Int]) {
   _ = array.lists(depth) catch _ {}
 }
 
+pub fn print(array: Jagged<Int>) -> Text {
+  claim never panics
+
+  "{array}"
+}
+
 pub fn look_at_list(list: ListView<Int>) {
   claim never panics
 
@@ -39,6 +45,24 @@ pub fn change_values(array: Jagged<Int>, answers: [Int], order: Order) {
   _ = array.filter_values(n => answers.has(n)) catch _ {}
   _ = array.sort_values(order) catch _ {}
   _ = array.sort_values_by(n => answers.get(n) else n, order) catch _ {}
+}
+
+// These add up the sizes of what they pick. Those totals fit because no item is picked twice, which
+// isn't proved, so the two functions that keep them are left to their guards.
+pub fn pick(
+  array: Jagged<Int>,
+  depth: Int,
+  size: Size,
+  mask: Jagged<Bool>,
+  paths: [List<Int>],
+  order: Order,
+) {
+  claim never panics except [Picks.add, Picks.of_lists]
+
+  _ = array.filter_lists(depth, list => paths.has(list.path())) catch _ {}
+  _ = array.select(mask) catch _ {}
+  _ = array.truncate(depth, size) catch _ {}
+  _ = array.sort_lists_by(depth, list => paths.find(list.path()) else -1, order) catch _ {}
 }
 
 pub fn pad(array: Jagged<Int>, depth: Int, size: Size, fill: Int) {
