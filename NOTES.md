@@ -4,6 +4,7 @@
 - **Which differing path is "first"?** We take reading order: a list comes before its contents, and those come before the next list. So `[0, 1]` is named before `[1]`, though `[1]` is shallower.
 - **What does reducing at a depth combine?** We turn each item at that depth into one value, made from all the values under it. Nothing adds across sibling lists position by position, as a column sum would.
 - **What are a level's "counts"?** We make them a jagged array, and not a flat list. `[[[]], []]` and `[[], [[]]]` flatten to the same array and have the same flat counts, so a flat list couldn't restore both.
+- **Where does a key sort if one of its parts is a NaN?** We put it after all the keys with no NaN, as a plain list's sort does. So sorting by `(region, price)` takes a row with a NaN price out of its region: `(0, NaN)` comes after `(1, 5)`. The alternative is to refuse such keys. A caller can keep the regions together with `(region, price.is_nan(), if price.is_nan() { 0.0 } else { price })`.
 
 ## Rules that must always hold
 1. Every array is well formed: each value and each inner list is in exactly one list.
@@ -21,7 +22,7 @@
 - `combine` checks the shapes before it calls its closure at all.
 - If `regroup`'s counts don't add up, the Mismatch has the list's size on the left and the counts' sum on the right.
 - `reduce` gives its closure an empty slice for a list with no values, so `max` gives none there.
-- A NaN sorts as the largest number.
+- A key that is or holds a NaN sorts as the largest, and ties with any other such key.
 - An array of depth 0 has no list, so filtering, sorting or padding its value fails with BadDepth.
 - A size for padding or truncating that's negative, or above 2^56, is the caller's bug, and panics.
 - If a sort's key would fail on several items, the failure that's passed on may be from any of them.

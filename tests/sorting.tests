@@ -24,6 +24,16 @@ test "a NaN sorts as the largest number" {
   expect "{lists.sort_lists_by(1, list => list.values()[0], :descending)}" == "[[NaN], [2], [1]]"
 }
 
+test "keys that hold a NaN go last and tie, whatever else they hold" {
+  nan = 0.0 / 0.0
+  pairs = Jagged<(Int, F64)>.from_list([(1, nan), (2, 1.0), (0, nan), (1, 5.0)])
+  expect "{pairs.sort_values()}" == "[(1, 5), (2, 1), (1, NaN), (0, NaN)]"
+  expect "{pairs.sort_values(:descending)}" == "[(1, NaN), (0, NaN), (2, 1), (1, 5)]"
+
+  lists = Jagged<F64>.from_lists([[nan], [0.5, nan], [3.0]])
+  expect "{lists.sort_lists_by(1, list => list.values())}" == "[[3], [NaN], [0.5, NaN]]"
+}
+
 test "a sorted list takes its contents along" {
   array = three_deep([[[9, 1], [], [5]], [], [[0]]])
   expect "{array.sort_lists_by(1, list => list.size())}" == "[[], [[0]], [[9, 1], [], [5]]]"
