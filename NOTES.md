@@ -5,6 +5,8 @@
 - **What does reducing at a depth combine?** We turn each item at that depth into one value, made from all the values under it. Nothing adds across sibling lists position by position, as a column sum would.
 - **What are a level's "counts"?** We make them a jagged array, and not a flat list. `[[[]], []]` and `[[], [[]]]` flatten to the same array and have the same flat counts, so a flat list couldn't restore both.
 - **Where does a key sort if one of its parts is a NaN?** We put it after all the keys with no NaN, as a plain list's sort does. So sorting by `(region, price)` takes a row with a NaN price out of its region: `(0, NaN)` comes after `(1, 5)`. The alternative is to refuse such keys. A caller can keep the regions together with `(region, price.is_nan(), if price.is_nan() { 0.0 } else { price })`.
+- **May a sort's key rely on the order of its calls?** Not in `sort_values_by`, though every other closure is called once for each item, in reading order. A key that steps through a separate list of scores gives a wrong order, with no warning. To sort by another array, `combine` the two first. The alternative is to make all the keys before sorting, which takes memory for each.
+- **Should a padding or truncating size that's out of range be refused?** It panics, so a program has to check a size that comes from its input, and can't pass `Int.max_value()` to mean "no limit". The alternative is a failure that every caller would have to handle.
 
 ## Rules that must always hold
 1. Every array is well formed: each value and each inner list is in exactly one list.
@@ -25,4 +27,4 @@
 - A key that is or holds a NaN sorts as the largest, and ties with any other such key.
 - An array of depth 0 has no list, so filtering, sorting or padding its value fails with BadDepth.
 - A size for padding or truncating that's negative, or above 2^56, is the caller's bug, and panics.
-- If a sort's key would fail on several items, the failure that's passed on may be from any of them.
+- `sort_values_by` calls its key in no set order, and may skip a value that's alone in its list if the key can't fail. If the key would fail on several values, the failure that's passed on may be from any of them.

@@ -64,6 +64,29 @@ test "sorting at each depth agrees with the model" (seed: u64, order: Order) {
   }
 }
 
+data NeverHappens {}
+
+// The proofs of order leave these keys out, and std sorts by them in another way.
+test "a key that could fail or has effects sorts as a plain one does" (seed: u64, order: Order) {
+  var calls = 0
+  for (tree, depth) in samples(seed) {
+    if depth == 0 { continue }
+    array = tree.to_array(depth)
+    expected = tree.changed_at(depth - 1, list => sorted_list(list, order)).to_array(depth)
+    counted = array.sort_values_by(value => {
+      calls += 1
+      key_of([value])
+    }, order)
+
+    checked = array.sort_values_by(value => {
+      if value < 0 { fail NeverHappens {} }
+      key_of([value])
+    }, order)
+
+    expect counted == expected and checked == expected
+  }
+}
+
 // The proofs are for Ints, and std sorts texts by another method.
 test "texts sort as they would in plain lists" (lists: List<List<Text>>) {
   array = Jagged.from_lists(lists)
