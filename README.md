@@ -41,7 +41,9 @@ A *path* is an item's position in each list above it, from 0, and its *depth* is
 | Remove or add a level | `flatten(depth)` replaces each list there by its contents, and `regroup(counts)` undoes that |
 | Combine two arrays | `combine(other, f)`, where either may be deeper, `broadcast_to(deeper)`, and `check_match(other)` |
 
-The closures of `filter_lists` and `sort_lists_by` are given a view. Any closure may fail, and its failure is passed on.
+The closures of `filter_lists` and `sort_lists_by` are given a view. Any closure may fail, and its failure is passed on. `sort_values_by` calls its key in no set order, so the key should depend only on the value. To sort by the values of another array, `combine` the two first.
+
+An array of optionals, such as `reduce` makes with `max`, can't be printed. Print its `values`, or `map` each none to something else first.
 
 | A call fails with | When |
 |-|-|
@@ -53,7 +55,7 @@ The closures of `filter_lists` and `sort_lists_by` are given a view. Any closure
 Apart from sorts, a call on a whole array takes time in proportion to the values and lists that it reads and makes. Arrays share the levels that a call leaves alone, but not their values. Memory is the only limit on size and depth.
 
 ## What's proved
-The proofs are checked for arrays of Int, with Int keys. Those about what a closure returns are for closures that can't fail and have no effects. They say nothing about a call that panics.
+The proofs are checked for arrays of Int, with Int keys. Those about what a closure returns are for closures that can't fail and have no effects.
 
 **Building and reading**
 - Every array is well formed: each value and each inner list is in exactly one list. `from_offsets` accepts exactly the offsets that describe such an array.
@@ -74,17 +76,22 @@ The proofs are checked for arrays of Int, with Int keys. Those about what a clos
 - `combine` and `broadcast_to` pair each value of the deeper array with the value on the same path in the other.
 - A BadCount has the path and the value of the first count that no list could have.
 
+**Panics**
+- With closures that neither fail nor panic, no call panics, apart from the cases under "What's checked at run time".
+
 **Time**
 - A view's `values()` goes down a level only while it has items left. Filtering, sorting and truncating never carry an empty run of items down to the next level. How long a call takes is only tested.
 
 ## What's only tested
 - **Refusals:** what a BadDepth or a BadOffsets says, which other counts `regroup` accepts, and what its Mismatch says.
-- **Closures:** that each call passes on its closure's failure, and that `reduce` calls its closure just once for each list.
-- **Printing,** `offsets`, and a view's `is_empty()`.
+- **Closures:** that each call passes on its closure's failure, that `sort_values_by` is still right if its key could fail or has effects, and that `reduce` calls its closure just once for each list.
+- **Reading:** what an array prints as, and what `offsets` and a view's `is_empty()` return.
 - **Other types:** texts and floats have a few tests, which include where a NaN sorts.
 - **Time:** test/large.stet runs the main calls on 1.8 million values, on lists of 500,000 items and on an array of depth 300,000. It fails if a check takes 5 s of CPU time, where the slowest takes under 0.2 s. That catches a quadratic call, or a `map`, `reduce`, filter, sort or truncation of values that copies the levels above them. It wouldn't catch a call that's just a few times slower.
 
 The calls are also compared with a plain tree of lists, on random arrays of depths 0 to 5. Up to depth 3, those have lists of up to 70 items.
 
 ## What's checked at run time
-The size that's given for padding or truncating is checked, and a bad one panics. So are some indexes and requirements inside the package, but only a bug of ours could fail one of those.
+- A size for padding or truncating that's negative, or above 2^56, panics.
+- Running out of memory, as padding to a huge size can, stops the program.
+- `filter_lists`, `select`, `truncate` and `sort_lists_by` share two helpers, whose sums and indexes are checked as they run. Only a bug of ours could fail one of those.
