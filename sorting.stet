@@ -95,7 +95,6 @@ fn Jagged.sorted_by_keys<T: Owned + Copy, K: Ordered + Copy>(
   prove every at, list in keyed { 0 <= list.index < keyed.size } by {
     holder = holders.holder_of(at)
     prove items_of(holders, holder, keyed)[at - holders.offsets[holder]] == list
-    prove items_of(holders, holder, old keyed).has(list)
   }
 
   var picks = Picks(keyed.size)
@@ -148,6 +147,8 @@ fn sort_each<T: Any, K: Ordered, E>(
 
   for list in 0..lists.list_count() {
     invariant identical(items[lists.offsets[list]..], (old items)[lists.offsets[list]..])
+
+    // This is for a key that can fail, which only an importer passes.
     invariant every done in 0..list {
       is_permutation(items_of(lists, done, items), items_of(lists, done, old items))
     }

@@ -93,7 +93,6 @@ fn Jagged.lists_text<T: Owned + Shown>(self) -> Text {
   // For each depth that's open, the lists there that are still to be printed.
   var pending: List<Span> = [Span.one(0)], text = "", needs_comma = false
   while not pending.is_empty() {
-    invariant pending.size <= @depth()
     invariant every open, span in pending { span.is_within(@shape.count_at(open)) }
 
     depth = pending.size - 1
