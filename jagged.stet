@@ -13,6 +13,7 @@ part combining
 part filtering
 part sorting
 part sizing
+part grouping
 part trees
 part proofs/stability
 part proofs/whole_lists
@@ -21,6 +22,7 @@ import ./level {
   Level, Span, are_offsets, has_sizes, is_first_bad_size, items_in_span, items_line_up,
 }
 import ./picks { Picks }
+import ./placement { Placement }
 import ./refusals { check_depth }
 import ./shape { Shape, is_sound, matching_paths, value_is_under_its_path }
 

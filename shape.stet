@@ -87,6 +87,13 @@ pub fn Shape.deepened(self, take level: Level) -> Shape {
   Shape { levels: @levels + [level] }
 }
 
+// Returns this shape with the items at a depth of another in place of its values.
+pub fn Shape.holding(self, other: Shape, depth: Int) -> Shape {
+  require 0 <= depth <= other.depth(), other.count_at(depth) == @value_count()
+
+  Shape { levels: @levels + other.levels[depth..] }
+}
+
 // Returns the index of the item that a path leads to, which is at depth path.size.
 pub fn Shape.locate(self, path: [Int]) -> Int? {
   claim result == @follow(path, path.size)

@@ -48,8 +48,10 @@ test "a call that's given an array names the depth that doesn't suit" {
   if outside(depth, 1, deepest) is some(expected) {
     expect array.regroup(other) fails BadDepth(bad) and bad == expected
     expect array.select(mask) fails BadDepth(bad) and bad == expected
+    expect array.group_by(other) fails BadDepth(bad) and bad == expected
   } else {
     expect array.regroup(other) succeeds and array.select(mask) succeeds
+    expect array.group_by(other) succeeds
   }
 
   if outside(depth, 0, deepest) is some(expected) {

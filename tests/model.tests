@@ -139,3 +139,38 @@ pub fn Tree.combined(self, other: Tree, pair: fn(Int, Int) -> Int) -> Tree {
 pub fn three_deep(take lists: List<List<List<Int>>>) -> Jagged<Int> {
   Jagged.from_lists(lists).expand(values => values)
 }
+
+// Groups the items at the keys' depth. Returns the grouped tree, and the groups' keys.
+pub fn Tree.grouped(self, keys: Tree, depth: Int) -> (Tree, Tree) {
+  var groups = List<Tree>(), group_keys = List<Tree>()
+  if depth > 1 {
+    for position, item in @items() {
+      (inner, inner_keys) = item.grouped(keys.at([position]), depth - 1)
+      groups.push(inner)
+      group_keys.push(inner_keys)
+    }
+  } else {
+    for key in keys.items() { group_keys.push_unique(key) }
+    for key in group_keys { groups.push(@items_with(keys, key)) }
+  }
+
+  (:list(groups), :list(group_keys))
+}
+
+// Returns a list of the items that have a key.
+fn Tree.items_with(self, keys: Tree, key: Tree) -> Tree {
+  var found = List<Tree>()
+  item_keys = keys.items()
+  for position, item in @items() {
+    if item_keys[position] == key { found.push(item) }
+  }
+
+  :list(found)
+}
+
+// Returns a key for each item at a depth. Those in one tree are all alike, or few, or mostly
+// differ.
+pub fn Tree.random_keys(self, edit rng: random.Rng, depth: Int) -> Tree {
+  count = [1, 2, 4, 100][rng.below(4)]
+  @changed_at(depth, _ => :value(rng.below(count)))
+}

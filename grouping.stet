@@ -1,0 +1,66 @@
+// Calls that put the items of each list into groups by their keys.
+
+part of jagged
+
+// What grouping makes. `keys` has one key at the path of each group in `array`.
+pub type Grouped<T: Owned, K: Owned> { pub readonly array: Jagged<T>, pub readonly keys: Jagged<K> }
+
+// Within each list, puts the items that have equal keys into a new list, which makes the array one
+// level deeper. The keys' depth says which items those are. Groups come in the order in which their
+// keys first appear, and their items keep their order and all that's under them.
+pub fn Jagged.group_by<T: Owned + Copy, K: Owned + Key + Copy>(
+  self,
+  keys: Jagged<K>,
+) -> Grouped<T, K> fails BadDepth | Mismatch {
+  check_depth(keys.depth(), 1, @depth())
+  @check_match(keys)
+  (group_keys, group_of) = groups_that_appear(keys)
+  @grouped(group_keys, group_of)
+}
+
+// Returns the keys without their repeats in each list, and each key's index among those.
+fn groups_that_appear<K: Owned + Key + Copy>(keys: Jagged<K>) -> (Jagged<K>, List<Int>) {
+  require keys.depth() >= 1
+
+  lists = keys.shape.levels[keys.depth() - 1]
+  var group_keys = List<K>(), offsets: List<Int> = [0], group_of = List<Int>()
+  offsets.reserve(lists.list_count())
+  group_of.reserve(keys.values.size)
+
+  // The lists share one map, to save allocating. Clearing it costs no more than filling it did.
+  var seen = Map<K, ()>()
+  for list in 0..lists.list_count() {
+    seen.clear()
+    for key in items_of(lists, list, keys.values) {
+      group = offsets[list] + seen.position_or_insert(key, ())
+      if group == group_keys.size { group_keys.push(key) }
+      group_of.push(group)
+    }
+
+    offsets.push(group_keys.size)
+  }
+
+  (keys.with_innermost(Level(offsets), group_keys), group_of)
+}
+
+// Moves each item at the depth of the groups' keys into the group that has the given index.
+fn Jagged.grouped<T: Owned + Copy, K: Owned>(
+  self,
+  take group_keys: Jagged<K>,
+  group_of: [Int],
+) -> Grouped<T, K> {
+  Placement { groups, sources, .. } = Placement(group_of, group_keys.values.size)
+  members = Jagged { shape: group_keys.shape.deepened(groups), values: sources }
+  Grouped { array: @gathered(group_keys.depth(), members), keys: group_keys }
+}
+
+// Returns `indexes` with each replaced by the item that has that index at a depth of this array.
+fn Jagged.gathered<T: Owned + Copy>(self, depth: Int, indexes: Jagged<Int>) -> Jagged<T> {
+  require 1 <= depth <= @depth(), indexes.values.size == @shape.count_at(depth)
+
+  var picks = Picks(indexes.values.size)
+  for index in indexes.values { picks.add(Span.one(index)) }
+
+  moved = @picked(depth, @shape.levels[depth - 1], picks)
+  Jagged { shape: indexes.shape.holding(moved.shape, depth), values: take moved.values }
+}
