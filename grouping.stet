@@ -1,9 +1,15 @@
-// Calls that put the items of each list into groups by their keys.
+// Calls that put the items of each list into groups by their keys, and put them back.
 
 part of jagged
 
 // What grouping makes. `keys` has one key at the path of each group in `array`.
-pub type Grouped<T: Owned, K: Owned> { pub readonly array: Jagged<T>, pub readonly keys: Jagged<K> }
+pub type Grouped<T: Owned, K: Owned> {
+  pub readonly array: Jagged<T>,
+  pub readonly keys: Jagged<K>,
+
+  // At the path that each item came from, this has its index among the grouped items.
+  places: Jagged<Int>,
+}
 
 // Within each list, puts the items that have equal keys into a new list, which makes the array one
 // level deeper. The keys' depth says which items those are. Groups come in the order in which their
@@ -16,6 +22,19 @@ pub fn Jagged.group_by<T: Owned + Copy, K: Owned + Key + Copy>(
   @check_match(keys)
   (group_keys, group_of) = groups_that_appear(keys)
   @grouped(group_keys, group_of)
+}
+
+// Undoes a grouping: each item goes back to where the one in its position came from, and the
+// groups' level goes. This array has to match the grouped one down to the grouped items, and may
+// have any values and anything under those items.
+pub fn Jagged.put_back<T: Owned + Copy, U: Owned, K: Owned>(
+  self,
+  grouped: Grouped<U, K>,
+) -> Jagged<T> fails BadDepth | Mismatch {
+  depth = grouped.keys.depth() + 1
+  check_depth(@depth(), depth, @depth())
+  if @shape.first_mismatch(grouped.array.shape.down_to(depth)) is some(mismatch) { fail mismatch }
+  @gathered(depth, grouped.places)
 }
 
 // Returns the keys without their repeats in each list, and each key's index among those.
@@ -49,9 +68,14 @@ fn Jagged.grouped<T: Owned + Copy, K: Owned>(
   take group_keys: Jagged<K>,
   group_of: [Int],
 ) -> Grouped<T, K> {
-  Placement { groups, sources, .. } = Placement(group_of, group_keys.values.size)
+  depth = group_keys.depth()
+  Placement { groups, places, sources } = Placement(group_of, group_keys.values.size)
   members = Jagged { shape: group_keys.shape.deepened(groups), values: sources }
-  Grouped { array: @gathered(group_keys.depth(), members), keys: group_keys }
+  Grouped {
+    array: @gathered(depth, members),
+    keys: group_keys,
+    places: Jagged { shape: @shape.down_to(depth), values: places },
+  }
 }
 
 // Returns `indexes` with each replaced by the item that has that index at a depth of this array.

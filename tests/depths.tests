@@ -68,3 +68,16 @@ test "a lone value has no list to be filtered, sorted or padded in" {
   expect refusal(() => chain(0).sort_values_by(n => n)) == too_shallow
   expect refusal(() => chain(0).pad_values(2, 0)) == too_shallow
 }
+
+test "put_back refuses just the arrays that don't reach the grouped items" {
+  depth = each(0..=5)
+  key_depth = each(1..=3)
+  grouped = chain(3).group_by(chain(key_depth))
+
+  if depth <= key_depth {
+    too_shallow = BadDepth { depth, lowest: key_depth + 1, highest: depth }
+    expect chain(depth).put_back(grouped) fails BadDepth(bad) and bad == too_shallow
+  } else {
+    expect chain(depth).put_back(grouped) == chain(depth - 1)
+  }
+}

@@ -1,10 +1,6 @@
 import random
 import ../jagged { BadDepth, Jagged, Mismatch }
-import ./model { samples, three_deep }
-
-fn flat(take values: List<Int>) -> Jagged<Int> { Jagged.from_list(values) }
-
-fn two_deep(take lists: List<List<Int>>) -> Jagged<Int> { Jagged.from_lists(lists) }
+import ./model { flat, samples, three_deep, two_deep }
 
 test "groups come in the order in which their keys first appear" {
   grouped = flat([10, 20, 30, 40, 50]).group_by(Jagged<Text>.from_list(["b", "a", "b", "c", "a"]))

@@ -135,6 +135,10 @@ pub fn Tree.combined(self, other: Tree, pair: fn(Int, Int) -> Int) -> Tree {
   :list(items)
 }
 
+pub fn flat(take values: List<Int>) -> Jagged<Int> { Jagged.from_list(values) }
+
+pub fn two_deep(take lists: List<List<Int>>) -> Jagged<Int> { Jagged.from_lists(lists) }
+
 // Returns an array of depth 3.
 pub fn three_deep(take lists: List<List<List<Int>>>) -> Jagged<Int> {
   Jagged.from_lists(lists).expand(values => values)
@@ -166,6 +170,21 @@ fn Tree.items_with(self, keys: Tree, key: Tree) -> Tree {
   }
 
   :list(found)
+}
+
+// Undoes a grouping by some keys. Each of them takes the next item from its own group.
+pub fn Tree.put_back(self, keys: Tree, group_keys: Tree, depth: Int) -> Tree {
+  var items = List<Tree>(), groups = @items().map(group => group.items())
+  for position, key in keys.items() {
+    if depth > 1 {
+      items.push(@at([position]).put_back(key, group_keys.at([position]), depth - 1))
+    } else {
+      group = group_keys.items().find(key) else panic("the key has no group")
+      items.push(groups[group].remove(0))
+    }
+  }
+
+  :list(items)
 }
 
 // Returns a key for each item at a depth. Those in one tree are all alike, or few, or mostly
