@@ -24,6 +24,26 @@ pub fn Jagged.group_by<T: Owned + Copy, K: Owned + Key + Copy>(
   @grouped(group_keys, group_of)
 }
 
+// Groups as group_by does, but gives every list exactly the wanted groups, in the wanted order,
+// even if they're empty. Each innermost list of `wanted` serves all the lists at or under its path,
+// so a flat list serves them all.
+pub fn Jagged.group_into<T: Owned + Copy, K: Owned + Key + Copy>(
+  self,
+  keys: Jagged<K>,
+  wanted: Jagged<K>,
+) -> Grouped<T, K> fails BadDepth | Mismatch | RepeatedKey | UnwantedKey {
+  check_depth(keys.depth(), 1, @depth())
+  @check_match(keys)
+  check_depth(wanted.depth(), 1, keys.depth())
+  if @shape.first_mismatch(wanted.shape.down_to(wanted.depth() - 1)) is some(mismatch) {
+    fail mismatch
+  }
+
+  check_repeats(wanted)
+  (group_keys, group_of) = groups_that_are_wanted(keys, wanted)
+  @grouped(group_keys, group_of)
+}
+
 // Undoes a grouping: each item goes back to where the one in its position came from, and the
 // groups' level goes. This array has to match the grouped one down to the grouped items, and may
 // have any values and anything under those items.
@@ -57,6 +77,56 @@ fn groups_that_appear<K: Owned + Key + Copy>(keys: Jagged<K>) -> (Jagged<K>, Lis
     }
 
     offsets.push(group_keys.size)
+  }
+
+  (keys.with_innermost(Level(offsets), group_keys), group_of)
+}
+
+fn check_repeats<K: Owned + Key + Copy>(wanted: Jagged<K>) fails RepeatedKey {
+  require wanted.depth() >= 1
+
+  lists = wanted.shape.levels[wanted.depth() - 1]
+  var seen = Set<K>()
+  for list in 0..lists.list_count() {
+    seen.clear()
+    for index in lists.offsets[list]..lists.offsets[list + 1] {
+      if not seen.add(wanted.values[index]) {
+        fail RepeatedKey { path: wanted.shape.path_of(wanted.depth(), index) }
+      }
+    }
+  }
+}
+
+// Returns the wanted keys for each list of keys, and each key's index among those.
+fn groups_that_are_wanted<K: Owned + Key + Copy>(
+  keys: Jagged<K>,
+  wanted: Jagged<K>,
+) -> (Jagged<K>, List<Int>) fails UnwantedKey {
+  require 1 <= wanted.depth() <= keys.depth()
+
+  lists = keys.shape.levels[keys.depth() - 1]
+  menus = wanted.shape.levels[wanted.depth() - 1]
+  var group_keys = List<K>(), offsets: List<Int> = [0], group_of = List<Int>()
+  offsets.reserve(lists.list_count())
+  group_of.reserve(keys.values.size)
+
+  var positions = Set<K>()
+  outer = keys.shape.down_to(keys.depth() - 1)
+  for menu in 0..menus.list_count() {
+    offered = items_of(menus, menu, wanted.values)
+    positions.clear()
+    positions.extend(offered)
+    served = outer.values_under(wanted.depth() - 1, menu)
+    for list in served.start..served.end {
+      for item in lists.offsets[list]..lists.offsets[list + 1] {
+        position = positions.position(keys.values[item])
+          else fail UnwantedKey { path: keys.shape.path_of(keys.depth(), item) }
+        group_of.push(group_keys.size + position)
+      }
+
+      group_keys.extend(offered)
+      offsets.push(group_keys.size)
+    }
   }
 
   (keys.with_innermost(Level(offsets), group_keys), group_of)

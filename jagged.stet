@@ -30,6 +30,8 @@ pub type BadCount = refusals.BadCount
 pub type BadDepth = refusals.BadDepth
 pub type BadOffsets = refusals.BadOffsets
 pub type Mismatch = refusals.Mismatch
+pub type RepeatedKey = refusals.RepeatedKey
+pub type UnwantedKey = refusals.UnwantedKey
 
 // All the values are at the same depth, and are kept in reading order.
 pub type Jagged<T: Owned> { shape: Shape, pub readonly values: List<T> }

@@ -48,3 +48,19 @@ BadCount is Shown {
     "no list can have the count at path {@path}, which is {@count}"
   }
 }
+
+// The wanted key at this path is already in its list. No wanted key before it is a repeat.
+pub data RepeatedKey { path: List<Int> }
+
+RepeatedKey is Shown {
+  fn text(self) -> LogLine {
+    "the wanted key at path {@path} repeats an earlier one in its list"
+  }
+}
+
+// The item at this path is the first whose key isn't among those wanted for its list.
+pub data UnwantedKey { path: List<Int> }
+
+UnwantedKey is Shown {
+  fn text(self) -> LogLine { "the item at path {@path} has a key that isn't wanted" }
+}

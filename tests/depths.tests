@@ -49,9 +49,13 @@ test "a call that's given an array names the depth that doesn't suit" {
     expect array.regroup(other) fails BadDepth(bad) and bad == expected
     expect array.select(mask) fails BadDepth(bad) and bad == expected
     expect array.group_by(other) fails BadDepth(bad) and bad == expected
+    expect array.group_into(other, chain(1)) fails BadDepth(bad) and bad == expected
+    if deepest > 0 {
+      expect chain(4).group_into(array, other) fails BadDepth(bad) and bad == expected
+    }
   } else {
     expect array.regroup(other) succeeds and array.select(mask) succeeds
-    expect array.group_by(other) succeeds
+    expect array.group_by(other) succeeds and chain(4).group_into(array, other) succeeds
   }
 
   if outside(depth, 0, deepest) is some(expected) {

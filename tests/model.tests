@@ -161,6 +161,57 @@ pub fn Tree.grouped(self, keys: Tree, depth: Int) -> (Tree, Tree) {
   (:list(groups), :list(group_keys))
 }
 
+// Returns the list of wanted keys that serves each list of these keys.
+pub fn Tree.served(self, depth: Int, wanted: Tree, wanted_depth: Int) -> Tree {
+  if wanted_depth == 1 { return @changed_at(depth - 1, _ => wanted) }
+  var lists = List<Tree>()
+  for position, inner in @items() {
+    lists.push(inner.served(depth - 1, wanted.at([position]), wanted_depth - 1))
+  }
+
+  :list(lists)
+}
+
+// Gives each list of the items at the keys' depth a group for each of its own group keys.
+pub fn Tree.grouped_into(self, keys: Tree, group_keys: Tree, depth: Int) -> Tree {
+  var groups = List<Tree>()
+  for position, key in group_keys.items() {
+    groups.push(
+      if depth == 1 {
+        @items_with(keys, key)
+      } else {
+        @at([position]).grouped_into(keys.at([position]), key, depth - 1)
+      }
+    )
+  }
+
+  :list(groups)
+}
+
+// Returns the path of the first value that equals an earlier one in its list.
+pub fn Tree.first_repeat(self, depth: Int) -> List<Int>? {
+  for path in @paths(depth - 1) {
+    values = @at(path).values()
+    for position, value in values {
+      if values[..position].has(value) { return path + [position] }
+    }
+  }
+
+  none
+}
+
+// Returns the path of the first value that the other tree's list at the same path doesn't have.
+pub fn Tree.first_missing(self, other: Tree, depth: Int) -> List<Int>? {
+  for path in @paths(depth - 1) {
+    present = other.at(path).values()
+    if @at(path).values().find_where(value => not present.has(value)) is some(position) {
+      return path + [position]
+    }
+  }
+
+  none
+}
+
 // Returns a list of the items that have a key.
 fn Tree.items_with(self, keys: Tree, key: Tree) -> Tree {
   var found = List<Tree>()
