@@ -39,7 +39,6 @@ pub fn Jagged.group_into<T: Owned + Copy, K: Owned + Key + Copy>(
     fail mismatch
   }
 
-  check_repeats(wanted)
   (group_keys, group_of) = groups_that_are_wanted(keys, wanted)
   @grouped(group_keys, group_of)
 }
@@ -82,49 +81,39 @@ fn groups_that_appear<K: Owned + Key + Copy>(keys: Jagged<K>) -> (Jagged<K>, Lis
   (keys.with_innermost(Level(offsets), group_keys), group_of)
 }
 
-fn check_repeats<K: Owned + Key + Copy>(wanted: Jagged<K>) fails RepeatedKey {
-  require wanted.depth() >= 1
-
-  lists = wanted.shape.levels[wanted.depth() - 1]
-  var seen = Set<K>()
-  for list in 0..lists.list_count() {
-    seen.clear()
-    for index in lists.offsets[list]..lists.offsets[list + 1] {
-      if not seen.add(wanted.values[index]) {
-        fail RepeatedKey { path: wanted.shape.path_of(wanted.depth(), index) }
-      }
-    }
-  }
-}
-
 // Returns the wanted keys for each list of keys, and each key's index among those.
 fn groups_that_are_wanted<K: Owned + Key + Copy>(
   keys: Jagged<K>,
   wanted: Jagged<K>,
-) -> (Jagged<K>, List<Int>) fails UnwantedKey {
+) -> (Jagged<K>, List<Int>) fails RepeatedKey | UnwantedKey {
   require 1 <= wanted.depth() <= keys.depth()
 
   lists = keys.shape.levels[keys.depth() - 1]
-  menus = wanted.shape.levels[wanted.depth() - 1]
+  servers = wanted.shape.levels[wanted.depth() - 1]
+  outer = keys.shape.down_to(keys.depth() - 1)
   var group_keys = List<K>(), offsets: List<Int> = [0], group_of = List<Int>()
   offsets.reserve(lists.list_count())
   group_of.reserve(keys.values.size)
 
-  var positions = Set<K>()
-  outer = keys.shape.down_to(keys.depth() - 1)
-  for menu in 0..menus.list_count() {
-    offered = items_of(menus, menu, wanted.values)
-    positions.clear()
-    positions.extend(offered)
-    served = outer.values_under(wanted.depth() - 1, menu)
+  var positions = Map<K, ()>()
+  for server in 0..servers.list_count() {
+    index_wanted(wanted, server, edit positions)
+    served = outer.values_under(wanted.depth() - 1, server)
     for list in served.start..served.end {
       for item in lists.offsets[list]..lists.offsets[list + 1] {
-        position = positions.position(keys.values[item])
-          else fail UnwantedKey { path: keys.shape.path_of(keys.depth(), item) }
+        position = positions.position(keys.values[item]) else {
+          // A repeat is refused ahead of any item, even if it's in a later list.
+          for later in server + 1..servers.list_count() {
+            index_wanted(wanted, later, edit positions)
+          }
+
+          fail UnwantedKey { path: keys.shape.path_of(keys.depth(), item) }
+        }
+
         group_of.push(group_keys.size + position)
       }
 
-      group_keys.extend(offered)
+      group_keys.extend(items_of(servers, server, wanted.values))
       offsets.push(group_keys.size)
     }
   }
@@ -132,11 +121,24 @@ fn groups_that_are_wanted<K: Owned + Key + Copy>(
   (keys.with_innermost(Level(offsets), group_keys), group_of)
 }
 
+// Fills a map with just the keys of one innermost list, each at the position that it has there.
+fn index_wanted<K: Owned + Key + Copy>(wanted: Jagged<K>, list: Int, edit positions: Map<K, ()>)
+    fails RepeatedKey {
+  lists = wanted.shape.levels[wanted.depth() - 1]
+  positions.clear()
+  positions.reserve(lists.size_of(list))
+  for at, key in items_of(lists, list, wanted.values) {
+    if positions.position_or_insert(key, ()) != at {
+      fail RepeatedKey { path: wanted.shape.path_of(wanted.depth(), lists.offsets[list] + at) }
+    }
+  }
+}
+
 // Moves each item at the depth of the groups' keys into the group that has the given index.
 fn Jagged.grouped<T: Owned + Copy, K: Owned>(
   self,
   take group_keys: Jagged<K>,
-  group_of: [Int],
+  take group_of: List<Int>,
 ) -> Grouped<T, K> {
   depth = group_keys.depth()
   Placement { groups, places, sources } = Placement(group_of, group_keys.values.size)
@@ -151,6 +153,9 @@ fn Jagged.grouped<T: Owned + Copy, K: Owned>(
 // Returns `indexes` with each replaced by the item that has that index at a depth of this array.
 fn Jagged.gathered<T: Owned + Copy>(self, depth: Int, indexes: Jagged<Int>) -> Jagged<T> {
   require 1 <= depth <= @depth(), indexes.values.size == @shape.count_at(depth)
+
+  // Values have nothing under them to carry along, so they need no picks.
+  if depth == @depth() { return indexes.map(index => @values[index]) }
 
   var picks = Picks(indexes.values.size)
   for index in indexes.values { picks.add(Span.one(index)) }

@@ -7,16 +7,17 @@ import ./level { Level }
 pub data Placement { groups: Level, places: List<Int>, sources: List<Int> }
 
 // Takes each item's group. This is a counting sort, so the items of a group keep their order.
-pub fn Placement.new(group_of: [Int], group_count: Size) -> Placement {
+pub fn Placement.new(take group_of: List<Int>, group_count: Size) -> Placement {
   var sizes = List.filled(group_count, 0)
   for group in group_of { sizes[group] += 1 }
   groups = Level.from_sizes(sizes) catch _ { panic("the sizes add up to the number of items") }
 
-  var next = copy groups.offsets[..group_count]
-  var places = List<Int>(), sources = List.filled(group_of.size, 0)
-  places.reserve(group_of.size)
-  for item, group in group_of {
-    places.push(next[group])
+  // The sizes and the groups aren't needed again, so their memory is reused.
+  var next = sizes, places = group_of, sources = List.filled(places.size, 0)
+  next.copy_from(groups.offsets[..group_count])
+  for item in 0..places.size {
+    group = places[item]
+    places[item] = next[group]
     sources[next[group]] = item
     next[group] += 1
   }
