@@ -90,6 +90,22 @@ fn check_all(array: Jagged<Int>) {
     })
   })
 
+  check("group_by", () => {
+    grouped = array.group_by(array.map(n => n % 3))
+    grouped.array.put_back(grouped) == array
+  })
+
+  check("grouping lists", () => {
+    grouped = array.group_by(outer)
+    grouped.array.put_back(grouped) == array
+  })
+
+  check("group_into", () => {
+    // Each item at depth 1 has its own list of wanted keys, which serves all the lists under it.
+    grouped = array.group_into(array.map(n => n % 3), outer.expand(_ => [2, 0, 1].list()))
+    grouped.keys.values.size == 3 * inner.values.size and grouped.array.put_back(grouped) == array
+  })
+
   check("paths", () => {
     array.lists(depth - 1).all(list => {
       list.is_empty() or array.get(list.path() + [0]) == list.values()[0]
@@ -101,6 +117,24 @@ fn check_all(array: Jagged<Int>) {
     () => "{array}".count("[")
       == List.filled_by(depth, at => at).sum(at => array.offsets(at).size - 1),
   )
+}
+
+// Groups lists of some sizes by keys that all differ, and by keys that all agree.
+fn check_grouping(title: Str, take sizes: List<Int>) {
+  array = Jagged.from_list(List.filled_by(sizes.sum(), at => at)).regroup(Jagged.from_list(sizes))
+  Console.print(title)
+
+  // These differ only in their high bits, which a weak hash would ignore.
+  differing = array.map(n => n << 40)
+  check("keys differ", () => has_groups(array, differing, array.values.size))
+  check("keys agree", () => has_groups(array, array.map(_ => 7), sizes.size))
+  check("text keys", () => has_groups(array, array.map(n => "key {n}"), array.values.size))
+  check("wanted keys", () => array.group_into(differing, differing).array.flatten(2) == array)
+}
+
+fn has_groups<K: Owned + Key + Copy>(array: Jagged<Int>, keys: Jagged<K>, count: Int) -> Bool {
+  grouped = array.group_by(keys)
+  grouped.keys.values.size == count and grouped.array.put_back(grouped) == array
 }
 
 // A call that copied the levels which it leaves alone would move 800 GB here.
@@ -135,4 +169,10 @@ fn main() {
   check_all(long(500_000))
   check_all(deep(300_000))
   check_sharing()
+
+  check_grouping("grouping one huge list", [1_000_000])
+  check_grouping("grouping a million small lists", List.filled(1_000_000, 2))
+
+  // The small lists mustn't each pay to clear a table that the huge one grew.
+  check_grouping("grouping a mix", [1_000_000].list() + List.filled_by(100_000, at => 1 + at % 20))
 }
