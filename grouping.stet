@@ -10,6 +10,10 @@ pub type Grouped<T: Owned, K: Owned> {
   // At the path that each item came from, this has its index among the grouped items.
   places: Jagged<Int>,
 }
+  claim 1 <= @keys.depth() < @array.depth() and @array.shape.matches(@keys.shape)
+  claim @places.depth() == @keys.depth()
+    and @places.values.size == @array.shape.count_at(@keys.depth() + 1)
+    and every place in @places.values { 0 <= place < @places.values.size }
 
 // Within each list, puts the items that have equal keys into a new list, which makes the array one
 // level deeper. The keys' depth says which items those are. Groups come in the order in which their
@@ -18,10 +22,22 @@ pub fn Jagged.group_by<T: Owned + Copy, K: Owned + Key + Copy>(
   self,
   keys: Jagged<K>,
 ) -> Grouped<T, K> fails BadDepth | Mismatch {
+  claim succeeds == @can_be_grouped_by(keys)
+  claim if fails Mismatch(mismatch) { @shape.first_differs_at(keys.shape, mismatch) }
+  claim if succeeds {
+    result.has_groups_of(self, keys) and result.leads_back_to(self)
+  }
+
+  claim if succeeds {
+    every list in 0..keys.innermost_count() {
+      result.keys.innermost(list) == without_repeats(keys.innermost(list))
+    }
+  }
+
   check_depth(keys.depth(), 1, @depth())
   @check_match(keys)
   (group_keys, group_of) = groups_that_appear(keys)
-  @grouped(group_keys, group_of)
+  @grouped(proof_only(keys), group_keys, group_of)
 }
 
 // Groups as group_by does, but gives every list exactly the wanted groups, in the wanted order,
@@ -40,7 +56,7 @@ pub fn Jagged.group_into<T: Owned + Copy, K: Owned + Key + Copy>(
   }
 
   (group_keys, group_of) = groups_that_are_wanted(keys, wanted)
-  @grouped(group_keys, group_of)
+  @grouped(proof_only(keys), group_keys, group_of)
 }
 
 // Undoes a grouping: each item goes back to where the one in its position came from, and the
@@ -50,6 +66,17 @@ pub fn Jagged.put_back<T: Owned + Copy, U: Owned, K: Owned>(
   self,
   grouped: Grouped<U, K>,
 ) -> Jagged<T> fails BadDepth | Mismatch {
+  spec item_depth = grouped.keys.depth() + 1
+
+  claim succeeds
+    == (@depth() >= item_depth
+      and @shape.levels[..item_depth] == grouped.array.shape.levels[..item_depth])
+  claim if fails Mismatch(mismatch) {
+    @shape.first_differs_at(grouped.array.shape.down_to(item_depth), mismatch)
+  }
+
+  claim if succeeds { result.is_gathered_from(self, item_depth, grouped.places) }
+
   depth = grouped.keys.depth() + 1
   check_depth(@depth(), depth, @depth())
   if @shape.first_mismatch(grouped.array.shape.down_to(depth)) is some(mismatch) { fail mismatch }
@@ -59,6 +86,10 @@ pub fn Jagged.put_back<T: Owned + Copy, U: Owned, K: Owned>(
 // Returns the keys without their repeats in each list, and each key's index among those.
 fn groups_that_appear<K: Owned + Key + Copy>(keys: Jagged<K>) -> (Jagged<K>, List<Int>) {
   require keys.depth() >= 1
+  claim is_assignment(keys, result.0, result.1)
+  claim every list in 0..keys.innermost_count() {
+    result.0.innermost(list) == without_repeats(keys.innermost(list))
+  }
 
   lists = keys.shape.levels[keys.depth() - 1]
   var group_keys = List<K>(), offsets: List<Int> = [0], group_of = List<Int>()
@@ -68,8 +99,32 @@ fn groups_that_appear<K: Owned + Key + Copy>(keys: Jagged<K>) -> (Jagged<K>, Lis
   // The lists share one map, to save allocating. Clearing it costs no more than filling it did.
   var seen = Map<K, ()>()
   for list in 0..lists.list_count() {
+    invariant offsets.size == list + 1 and are_offsets(offsets) and offsets[list] == group_keys.size
+    invariant group_of.size == lists.offsets[list]
+    invariant every done in 0..list {
+      group_keys[offsets[done]..offsets[done + 1]] == without_repeats(keys.innermost(done))
+    }
+
+    invariant every done in 0..list {
+      every item in lists.offsets[done]..lists.offsets[done + 1] {
+        offsets[done] <= group_of[item] < offsets[done + 1]
+          and group_keys[group_of[item]] == keys.values[item]
+      }
+    }
+
+    spec keys_before = group_keys
+    spec groups_before = group_of
     seen.clear()
-    for key in items_of(lists, list, keys.values) {
+    for at, key in items_of(lists, list, keys.values) {
+      invariant seen.keys() == without_repeats(keys.innermost(list)[..at])
+      invariant group_keys == keys_before + seen.keys()
+      invariant group_of.size == lists.offsets[list] + at
+      invariant group_of[..groups_before.size] == groups_before
+      invariant every item in lists.offsets[list]..group_of.size {
+        offsets[list] <= group_of[item] < group_keys.size
+          and group_keys[group_of[item]] == keys.values[item]
+      }
+
       group = offsets[list] + seen.position_or_insert(key, ())
       if group == group_keys.size { group_keys.push(key) }
       group_of.push(group)
@@ -135,31 +190,139 @@ fn index_wanted<K: Owned + Key + Copy>(wanted: Jagged<K>, list: Int, edit positi
 }
 
 // Moves each item at the depth of the groups' keys into the group that has the given index.
-fn Jagged.grouped<T: Owned + Copy, K: Owned>(
+fn Jagged.grouped<T: Owned + Copy, K: Owned + Key>(
   self,
+  keys: ProofOnly<Jagged<K>>,
   take group_keys: Jagged<K>,
   take group_of: List<Int>,
 ) -> Grouped<T, K> {
+  proved require @can_be_grouped_by(keys) and is_assignment(keys, group_keys, group_of)
+  claim identical(result.keys, old group_keys)
+  claim result.has_groups_of(self, keys) and result.leads_back_to(self)
+
+  proof groups_are_in_range(keys, group_keys, group_of)
   depth = group_keys.depth()
   Placement { groups, places, sources } = Placement(group_of, group_keys.values.size)
-  members = Jagged { shape: group_keys.shape.deepened(groups), values: sources }
-  Grouped {
-    array: @gathered(depth, members),
+  indexes = Jagged { shape: group_keys.shape.deepened(groups), values: sources }
+  grouped = Grouped {
+    array: @gathered(depth, indexes),
     keys: group_keys,
     places: Jagged { shape: @shape.down_to(depth), values: places },
   }
+
+  proof groups_hold_their_items(self, keys, old group_of, indexes, grouped)
+  grouped
 }
 
 // Returns `indexes` with each replaced by the item that has that index at a depth of this array.
 fn Jagged.gathered<T: Owned + Copy>(self, depth: Int, indexes: Jagged<Int>) -> Jagged<T> {
   require 1 <= depth <= @depth(), indexes.values.size == @shape.count_at(depth)
+  proved require every index in indexes.values { 0 <= index < indexes.values.size }
+  claim result.is_gathered_from(self, depth, indexes)
 
   // Values have nothing under them to carry along, so they need no picks.
   if depth == @depth() { return indexes.map(index => @values[index]) }
 
   var picks = Picks(indexes.values.size)
-  for index in indexes.values { picks.add(Span.one(index)) }
+  for at, index in indexes.values {
+    invariant picks.indexes() == indexes.values[..at]
+
+    picks.add(Span.one(index))
+  }
 
   moved = @picked(depth, @shape.levels[depth - 1], picks)
-  Jagged { shape: indexes.shape.holding(moved.shape, depth), values: take moved.values }
+  spec whole = moved
+  array = Jagged { shape: indexes.shape.holding(moved.shape, depth), values: take moved.values }
+  proof same_items_below(array, indexes.depth(), whole, depth)
+  array
+}
+
+spec fn Jagged.can_be_grouped_by<T: Owned, K: Owned>(self, keys: Jagged<K>) -> Bool {
+  1 <= keys.depth() <= @depth() and @shape.matches(keys.shape)
+}
+
+// Whether each list of the original has become groups with different keys, among which is the key
+// of each of its items, and each group has just that list's items with its key, whole and in order.
+spec fn Grouped.has_groups_of<T: Owned, K: Owned + Key>(
+  self,
+  original: Jagged<T>,
+  keys: Jagged<K>,
+) -> Bool {
+  require original.can_be_grouped_by(keys)
+
+  depth = keys.depth()
+  lists = keys.shape.levels[depth - 1]
+  groups = @keys.shape.levels[@keys.depth() - 1]
+  @array.depth() == original.depth() + 1
+    and @keys.has_lists_of(keys)
+    and every list in 0..keys.innermost_count() {
+      has_no_repeats(@keys.innermost(list))
+        and every key in keys.innermost(list) { @keys.innermost(list).has(key) }
+        and every group in groups.offsets[list]..groups.offsets[list + 1] {
+          identical(
+            @array.contents(depth, group),
+            original.items_at(
+              depth,
+              with_key(lists.items_of(list), keys.values, @keys.values[group]),
+            ),
+          )
+        }
+    }
+}
+
+// Whether the places have the original's paths, and each leads to the item that was at its path.
+spec fn Grouped.leads_back_to(self, original: Jagged<T>) -> Bool {
+  depth = @keys.depth()
+  @array.depth() == original.depth() + 1
+    and @places.shape.levels == original.shape.levels[..depth]
+    and identical(@array.items_at(depth + 1, @places.values), original.items(depth))
+}
+
+// Whether this is `indexes` with each replaced by that item at a depth of the source, whole.
+spec fn Jagged.is_gathered_from(self, source: Jagged<T>, depth: Int, indexes: Jagged<Int>) -> Bool {
+  0 <= depth <= source.depth()
+    and @depth() == indexes.depth() + source.depth() - depth
+    and @shape.levels[..indexes.depth()] == indexes.shape.levels
+    and every index in indexes.values { 0 <= index < source.shape.count_at(depth) }
+    and identical(@items(indexes.depth()), source.items_at(depth, indexes.values))
+}
+
+// Whether each list's groups have different keys, and each item is given the one with its key.
+spec fn is_assignment<K: Owned + Key>(
+  keys: Jagged<K>,
+  group_keys: Jagged<K>,
+  group_of: [Int],
+) -> Bool {
+  if keys.depth() == 0 or not group_keys.has_lists_of(keys) { return false }
+  lists = keys.shape.levels[keys.depth() - 1]
+  groups = group_keys.shape.levels[keys.depth() - 1]
+  group_of.size == keys.values.size and every list in 0..keys.innermost_count() {
+    has_no_repeats(group_keys.innermost(list))
+      and every item in lists.offsets[list]..lists.offsets[list + 1] {
+        groups.offsets[list] <= group_of[item] < groups.offsets[list + 1]
+          and group_keys.values[group_of[item]] == keys.values[item]
+      }
+  }
+}
+
+spec fn with_key<K: Exact + Equal>(items: [Int], keys: [K], key: K) -> [Int] {
+  claim every item in result { items.has(item) }
+
+  items.filter(item => 0 <= item < keys.size and keys[item] == key)
+}
+
+spec fn has_no_repeats<K: Exact + Equal>(keys: [K]) -> Bool {
+  every later in 0..keys.size {
+    every earlier in 0..later { keys[earlier] != keys[later] }
+  }
+}
+
+// Each key where it first appears.
+spec fn without_repeats<K: Exact + Equal>(keys: [K]) -> [K] {
+  decreases keys.size
+  claim has_no_repeats(result)
+
+  last = keys.last() else return []
+  earlier = without_repeats(keys[..keys.size - 1])
+  if earlier.has(last) { earlier } else { earlier + [last] }
 }

@@ -15,6 +15,7 @@ part sorting
 part sizing
 part grouping
 part trees
+part proofs/groups
 part proofs/stability
 part proofs/whole_lists
 
@@ -22,7 +23,7 @@ import ./level {
   Level, Span, are_offsets, has_sizes, is_first_bad_size, items_in_span, items_line_up,
 }
 import ./picks { Picks }
-import ./placement { Placement }
+import ./placement { Placement, members }
 import ./refusals { check_depth }
 import ./shape { Shape, is_sound, matching_paths, value_is_under_its_path }
 

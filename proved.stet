@@ -2,7 +2,7 @@
 
 part proofs/never_panics
 
-import ./jagged { Jagged, ListView, Order }
+import ./jagged { Jagged, ListView, Order, same_array }
 import ./picks { Picks }
 
 // Flattening a level and regrouping by its counts restores the original, and is never refused.
@@ -24,4 +24,15 @@ pub fn regroup_then_flatten(array: Jagged<Int>, counts: Jagged<Int>) -> Bool {
   flat = grouped.flatten(counts.depth()) catch _ { return false }
   sizes = grouped.counts(counts.depth()) catch _ { return false }
   flat == array and sizes == counts
+}
+
+// Putting back what was grouped is never refused, and restores the original.
+pub fn group_then_put_back(array: Jagged<Int>, keys: Jagged<Int>) -> Jagged<Int> {
+  claim succeeds and result == array
+
+  // Only the grouping may refuse.
+  grouped = array.group_by(keys) catch _ { return array }
+  restored = grouped.array.put_back(grouped)
+  proof same_array(restored, array, keys.depth())
+  restored
 }

@@ -90,6 +90,8 @@ pub fn Shape.deepened(self, take level: Level) -> Shape {
 // Returns this shape with the items at a depth of another in place of its values.
 pub fn Shape.holding(self, other: Shape, depth: Int) -> Shape {
   require 0 <= depth <= other.depth(), other.count_at(depth) == @value_count()
+  claim result.levels == @levels + other.levels[depth..]
+  claim result.value_count() == other.value_count()
 
   Shape { levels: @levels + other.levels[depth..] }
 }

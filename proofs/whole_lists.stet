@@ -131,3 +131,39 @@ proof fn padded_holder<T: Owned>(
     Item.list([]),
   )
 }
+
+// An array is settled by its levels above any depth, and its items at that depth.
+pub proof fn same_array<T: Owned>(left: Jagged<T>, right: Jagged<T>, depth: Int) {
+  require 0 <= depth <= left.depth(), right.depth() == left.depth()
+  require left.shape.levels[..depth] == right.shape.levels[..depth]
+  require identical(left.items(depth), right.items(depth))
+  decreases left.depth() - depth
+  claim left.shape == right.shape and identical(left.values, right.values)
+
+  if depth < left.depth() {
+    same_lists(left, right, depth, left.shape.count_at(depth))
+    same_array(left, right, depth + 1)
+  } else {
+    prove every at, value in left.values {
+      identical(left.items(depth)[at], Item.value(value)) and identical(value, right.values[at])
+    }
+  }
+}
+
+proof fn same_lists<T: Owned>(left: Jagged<T>, right: Jagged<T>, depth: Int, count: Int) {
+  require 0 <= depth < left.depth(), right.depth() == left.depth()
+  require identical(left.items(depth), right.items(depth)), 0 <= count <= left.shape.count_at(depth)
+  decreases count
+
+  spec offsets = left.shape.levels[depth].offsets
+
+  claim offsets[..count + 1] == right.shape.levels[depth].offsets[..count + 1]
+  claim identical(left.items(depth + 1)[..offsets[count]], right.items(depth + 1)[..offsets[count]])
+
+  if count > 0 {
+    same_lists(left, right, depth, count - 1)
+    prove identical(left.items(depth)[count - 1], Item.list(left.contents(depth, count - 1)))
+    prove identical(right.items(depth)[count - 1], Item.list(right.contents(depth, count - 1)))
+    prove identical(left.contents(depth, count - 1), right.contents(depth, count - 1))
+  }
+}
