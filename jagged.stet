@@ -14,6 +14,7 @@ part filtering
 part sorting
 part sizing
 part grouping
+part keys
 part trees
 part proofs/groups
 part proofs/stability
