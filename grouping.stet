@@ -48,6 +48,28 @@ pub fn Jagged.group_into<T: Owned + Copy, K: Owned + Key + Copy>(
   keys: Jagged<K>,
   wanted: Jagged<K>,
 ) -> Grouped<T, K> fails BadDepth | Mismatch | RepeatedKey | UnwantedKey {
+  spec shapes_suit = @can_be_grouped_by(keys) and wanted.can_serve(keys)
+
+  claim (fails BadDepth or fails Mismatch) == not shapes_suit
+  claim if fails Mismatch(mismatch) {
+    if @shape.matches(keys.shape) {
+      wanted.depth() >= 1
+        and @shape.first_differs_at(wanted.shape.down_to(wanted.depth() - 1), mismatch)
+    } else {
+      @shape.first_differs_at(keys.shape, mismatch)
+    }
+  }
+
+  claim if fails RepeatedKey(bad) { wanted.first_repeats_at(bad.path) }
+  claim if fails UnwantedKey(bad) {
+    wanted.repeats_nothing() and is_first_unwanted(keys, wanted, bad.path)
+  }
+
+  claim if succeeds { wanted.repeats_nothing() and are_wanted(result.keys, wanted) }
+  claim if succeeds {
+    result.has_groups_of(self, keys) and result.leads_back_to(self)
+  }
+
   check_depth(keys.depth(), 1, @depth())
   @check_match(keys)
   check_depth(wanted.depth(), 1, keys.depth())
@@ -55,7 +77,8 @@ pub fn Jagged.group_into<T: Owned + Copy, K: Owned + Key + Copy>(
     fail mismatch
   }
 
-  (group_keys, group_of) = groups_that_are_wanted(keys, wanted)
+  served = keys.shape.items_by_ancestor(wanted.depth() - 1, keys.depth() - 1)
+  (group_keys, group_of) = groups_that_are_wanted(keys, wanted, served)
   @grouped(proof_only(keys), group_keys, group_of)
 }
 

@@ -18,6 +18,7 @@ part keys
 part trees
 part proofs/groups
 part proofs/stability
+part proofs/wanted
 part proofs/whole_lists
 
 import ./level {

@@ -36,3 +36,17 @@ pub fn group_then_put_back(array: Jagged<Int>, keys: Jagged<Int>) -> Jagged<Int>
   proof same_array(restored, array, keys.depth())
   restored
 }
+
+// The same goes for a grouping into wanted keys, whose groups may be empty.
+pub fn group_into_then_put_back(
+  array: Jagged<Int>,
+  keys: Jagged<Int>,
+  wanted: Jagged<Int>,
+) -> Jagged<Int> {
+  claim succeeds and result == array
+
+  grouped = array.group_into(keys, wanted) catch _ { return array }
+  restored = grouped.array.put_back(grouped)
+  proof same_array(restored, array, keys.depth())
+  restored
+}

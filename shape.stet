@@ -256,6 +256,40 @@ pub fn Shape.values_by_list(self, depth: Int) -> Level {
   level
 }
 
+// Returns a level with a list for each item at a depth, which holds the items under it at depth
+// `below`. If the depths are equal, each holds just that item.
+pub fn Shape.items_by_ancestor(self, depth: Int, below: Int) -> Level {
+  require 0 <= depth <= below < @depth()
+  claim result.list_count() == @count_at(depth) and result.item_count() == @count_at(below)
+  claim every path: List<Int> {
+    if path.size >= below and @follow(path, below) is some(item) {
+      @follow(path, depth) is some(ancestor)
+        and result.offsets[ancestor] <= item < result.offsets[ancestor + 1]
+    }
+  }
+
+  if depth == below {
+    return Level(List.filled_by(@count_at(depth) + 1, index => index))
+  }
+
+  outer = @down_to(below)
+  level = outer.values_by_list(depth)
+  prove every path: List<Int> {
+    if path.size >= below and @follow(path, below) is some(item) {
+      @follow(path, depth) is some(ancestor)
+        and level.offsets[ancestor] <= item < level.offsets[ancestor + 1]
+    }
+  } by {
+    matching_paths(self, outer, path, below)
+    matching_paths(self, outer, path, depth)
+    if outer.follow(path, below) is some(value) {
+      value_is_under_its_path(outer, path, value, depth)
+    }
+  }
+
+  level
+}
+
 // Returns the shape that starts with `outer`, has lists of the given sizes below that, and gives
 // this shape when those lists are flattened.
 pub fn Shape.regrouped(self, outer: Shape, sizes: [Int]) -> Shape fails BadCount | Mismatch {

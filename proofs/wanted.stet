@@ -1,0 +1,187 @@
+// Why each list gets the wanted keys that are on its path. The code goes by indexes, and its claims
+// by paths. Nothing here is compiled.
+
+part of jagged
+
+// Whether `served` gives each list of keys to the list of wanted keys that's on its path.
+spec fn follows_paths<K: Owned>(served: Level, keys: Jagged<K>, wanted: Jagged<K>) -> Bool {
+  wanted.can_serve(keys)
+    and served.list_count() == wanted.innermost_count()
+    and served.item_count() == keys.innermost_count()
+    and every path: List<Int> {
+      if path.size >= keys.depth() - 1 and keys.shape.follow(path, keys.depth() - 1) is some(list) {
+        keys.shape.follow(path, wanted.depth() - 1) is some(server)
+          and served.offsets[server] <= list < served.offsets[server + 1]
+      }
+    }
+}
+
+// Whether the first `count` lists have been given the wanted keys that serve them.
+spec fn is_served_up_to<K: Owned + Key>(
+  count: Int,
+  wanted: Jagged<K>,
+  served: Level,
+  group_keys: [K],
+  offsets: [Int],
+) -> Bool {
+  wanted.depth() >= 1
+    and served.list_count() == wanted.innermost_count()
+    and 0 <= count <= served.item_count()
+    and offsets.size == count + 1
+    and are_offsets(offsets)
+    and offsets[count] == group_keys.size
+    and every list in 0..count {
+      group_keys[offsets[list]..offsets[list + 1]] == wanted.innermost(served.holder_of(list))
+    }
+}
+
+// Whether each item in the first `count` lists has been given its list's group for its key.
+spec fn is_assigned_up_to<K: Owned + Key>(
+  count: Int,
+  keys: Jagged<K>,
+  group_keys: [K],
+  offsets: [Int],
+  group_of: [Int],
+) -> Bool {
+  if keys.depth() == 0 or not (0 <= count <= keys.innermost_count()) { return false }
+  lists = keys.shape.levels[keys.depth() - 1]
+  offsets.size == count + 1
+    and are_offsets(offsets)
+    and offsets[count] == group_keys.size
+    and group_of.size == lists.offsets[count]
+    and every list in 0..count {
+      every item in lists.offsets[list]..lists.offsets[list + 1] {
+        offsets[list] <= group_of[item] < offsets[list + 1]
+          and group_keys[group_of[item]] == keys.values[item]
+      }
+    }
+}
+
+// Whether an item's key is among those that `served` gives to its list.
+spec fn is_served<K: Owned + Key>(
+  keys: Jagged<K>,
+  wanted: Jagged<K>,
+  served: Level,
+  item: Int,
+) -> Bool {
+  keys.depth() >= 1
+    and wanted.depth() >= 1
+    and served.list_count() == wanted.innermost_count()
+    and served.item_count() == keys.innermost_count()
+    and 0 <= item < keys.values.size
+    and wanted.innermost(served.holder_of(keys.shape.levels[keys.depth() - 1].holder_of(item)))
+      .has(keys.values[item])
+}
+
+proof fn earlier_lists_are_wanted<K: Owned + Key>(
+  count: Int,
+  keys: Jagged<K>,
+  wanted: Jagged<K>,
+  served: Level,
+  group_keys: [K],
+  offsets: [Int],
+  group_of: [Int],
+) {
+  require is_served_up_to(count, wanted, served, group_keys, offsets)
+  require is_assigned_up_to(count, keys, group_keys, offsets, group_of)
+  require served.item_count() == keys.innermost_count()
+  claim every item in 0..group_of.size { is_served(keys, wanted, served, item) }
+
+  prove every item in 0..group_of.size { is_served(keys, wanted, served, item) } by {
+    list = keys.shape.levels[keys.depth() - 1].holder_of(item)
+    prove list < count
+    prove wanted.innermost(served.holder_of(list))[group_of[item] - offsets[list]]
+      == keys.values[item]
+  }
+}
+
+proof fn server_is_on_path<K: Owned>(
+  keys: Jagged<K>,
+  wanted: Jagged<K>,
+  served: Level,
+  path: [Int],
+  list: Int,
+) {
+  require follows_paths(served, keys, wanted), path.size >= keys.depth() - 1
+  require keys.shape.follow(path, keys.depth() - 1) == list
+  claim wanted.shape.follow(path, wanted.depth() - 1) == served.holder_of(list)
+
+  alike_paths(keys.shape, wanted.shape, path, wanted.depth() - 1)
+
+  // Naming the server makes this proof much quicker.
+  prove keys.shape.follow(path, wanted.depth() - 1) is some(server)
+    and served.offsets[server] <= list < served.offsets[server + 1]
+}
+
+proof fn alike_paths(left: Shape, right: Shape, path: [Int], steps: Int) {
+  require 0 <= steps <= path.size, steps <= min(left.depth(), right.depth())
+  require every depth in 0..steps { left.levels[depth] == right.levels[depth] }
+  claim left.follow(path, steps) == right.follow(path, steps)
+}
+
+proof fn served_is_wanted<K: Owned + Key>(
+  keys: Jagged<K>,
+  wanted: Jagged<K>,
+  served: Level,
+  path: [Int],
+  item: Int,
+) {
+  require follows_paths(served, keys, wanted), path.size == keys.depth()
+  require keys.shape.follow(path, keys.depth()) == item
+  claim is_wanted(keys, wanted, path) == is_served(keys, wanted, served, item)
+
+  list = keys.shape.levels[keys.depth() - 1].holder_of(item)
+  prove keys.shape.follow(path, keys.depth() - 1) == list
+  server_is_on_path(keys, wanted, served, path, list)
+}
+
+proof fn first_unwanted_by_paths<K: Owned + Key>(
+  keys: Jagged<K>,
+  wanted: Jagged<K>,
+  served: Level,
+  path: [Int],
+  item: Int,
+) {
+  require follows_paths(served, keys, wanted), path.size == keys.depth()
+  require keys.shape.follow(path, keys.depth()) == item, not is_served(keys, wanted, served, item)
+  require every earlier in 0..item { is_served(keys, wanted, served, earlier) }
+  claim is_first_unwanted(keys, wanted, path)
+
+  served_is_wanted(keys, wanted, served, path, item)
+  prove every other: List<Int> {
+    if other.size == path.size
+        and keys.shape.follow(other, path.size) is some(earlier)
+        and earlier < item {
+      is_wanted(keys, wanted, other)
+    }
+  } by {
+    if keys.shape.follow(other, path.size) is some(index) {
+      served_is_wanted(keys, wanted, served, other, index)
+    }
+  }
+}
+
+proof fn wanted_by_paths<K: Owned + Key>(
+  keys: Jagged<K>,
+  wanted: Jagged<K>,
+  served: Level,
+  groups: Jagged<K>,
+) {
+  require follows_paths(served, keys, wanted), groups.has_lists_of(keys)
+  require every list in 0..keys.innermost_count() {
+    groups.innermost(list) == wanted.innermost(served.holder_of(list))
+  }
+
+  claim are_wanted(groups, wanted)
+
+  prove every path: List<Int> {
+    if groups.innermost_along(path) is some(list) {
+      wanted.innermost_along(path) is some(serving) and list == serving
+    }
+  } by {
+    alike_paths(keys.shape, groups.shape, path, keys.depth() - 1)
+    if keys.shape.follow(path, keys.depth() - 1) is some(index) {
+      server_is_on_path(keys, wanted, served, path, index)
+    }
+  }
+}
