@@ -2,7 +2,7 @@
 
 part proofs/never_panics
 
-import ./jagged { Jagged, ListView, Order, same_array }
+import ./jagged { Grouped, Jagged, ListView, Order, same_array }
 import ./picks { Picks }
 
 // Flattening a level and regrouping by its counts restores the original, and is never refused.
@@ -49,4 +49,11 @@ pub fn group_into_then_put_back(
   restored = grouped.array.put_back(grouped)
   proof same_array(restored, array, keys.depth())
   restored
+}
+
+// The groups' keys always combine with the grouped array, whichever call made them.
+pub fn label_with_keys(grouped: Grouped<Int, Int>) -> Jagged<Int> {
+  claim succeeds and result.depth() == grouped.array.depth()
+
+  grouped.array.combine(grouped.keys, (_, key) => key)
 }

@@ -88,3 +88,17 @@ pub fn line_up(array: Jagged<Int>, other: Jagged<Int>) {
   _ = array.combine(other, (left, right) => max(left, right)) catch _ {}
   _ = array.broadcast_to(other) catch _ {}
 }
+
+// Moving whole lists goes through the same two functions as `pick` does.
+pub fn group(
+  array: Jagged<Int>,
+  keys: Jagged<Int>,
+  wanted: Jagged<Int>,
+  grouped: Grouped<Int, Int>,
+) {
+  claim never panics except [Picks.add, Picks.of_lists]
+
+  _ = array.group_by(keys) catch _ {}
+  _ = array.group_into(keys, wanted) catch _ {}
+  _ = array.put_back(grouped) catch _ {}
+}
