@@ -27,7 +27,7 @@ import ./level {
 import ./picks { Picks }
 import ./placement { Placement, members }
 import ./refusals { check_depth }
-import ./shape { Shape, is_sound, matching_paths, value_is_under_its_path }
+import ./shape { Shape, ancestor_is_on_path, is_sound, matching_paths, value_is_under_its_path }
 
 pub type BadCount = refusals.BadCount
 pub type BadDepth = refusals.BadDepth

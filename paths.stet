@@ -51,6 +51,28 @@ pub spec fn Shape.items_under(self, depth: Int, items: [Int], below: Int) -> [In
   }
 }
 
+// Whether a level has a list for each item at a depth, which holds the items under it at depth
+// `below`. ancestor_is_on_path shows that they're the right ones.
+pub spec fn Shape.is_by_ancestor(self, level: Level, depth: Int, below: Int) -> Bool {
+  0 <= depth <= below <= @depth()
+    and level.list_count() == @count_at(depth)
+    and level.item_count() == @count_at(below)
+    and every index, offset in level.offsets { offset == @items_before(depth, index, below) }
+}
+
+// How many items at depth `below` come before an item.
+pub spec fn Shape.items_before(self, depth: Int, index: Int, below: Int) -> Int {
+  require 0 <= depth <= below <= @depth(), 0 <= index <= @count_at(depth)
+  decreases below - depth
+  claim 0 <= result <= @count_at(below)
+
+  if depth == below {
+    index
+  } else {
+    @items_before(depth + 1, @levels[depth].offsets[index], below)
+  }
+}
+
 // Whether new offsets give a holder its own lists at a depth, and then just enough empty ones.
 pub spec fn Shape.is_padded_at(
   self,
@@ -152,6 +174,46 @@ pub proof fn value_is_under_its_path(shape: Shape, path: [Int], value: Int, dept
       if other < list { values_are_in_order(shape, depth, other + 1, list) }
       if other > list { values_are_in_order(shape, depth, list + 1, other) }
     }
+  }
+}
+
+// A shape that's cut off at a depth has the items there as its values.
+proof fn items_are_values(shape: Shape, outer: Shape, depth: Int, index: Int) {
+  require outer.depth() <= shape.depth(), outer.levels == shape.levels[..outer.depth()]
+  require 0 <= depth <= outer.depth(), 0 <= index <= shape.count_at(depth)
+  decreases outer.depth() - depth
+  claim outer.values_before(depth, index) == shape.items_before(depth, index, outer.depth())
+
+  if depth < outer.depth() {
+    items_are_values(shape, outer, depth + 1, shape.levels[depth].offsets[index])
+  }
+}
+
+proof fn items_are_in_order(shape: Shape, depth: Int, earlier: Int, later: Int, below: Int) {
+  require 0 <= depth <= below <= shape.depth(), 0 <= earlier <= later <= shape.count_at(depth)
+  decreases below - depth
+  claim shape.items_before(depth, earlier, below) <= shape.items_before(depth, later, below)
+
+  if depth < below {
+    offsets = shape.levels[depth].offsets
+    items_are_in_order(shape, depth + 1, offsets[earlier], offsets[later], below)
+  }
+}
+
+// An item is among those that items_before gives to the one that its path goes through.
+pub proof fn ancestor_is_on_path(shape: Shape, path: [Int], item: Int, depth: Int, below: Int) {
+  require 0 <= depth <= below <= path.size, shape.follow(path, below) == item
+  decreases below - depth
+  claim shape.follow(path, depth) is some(ancestor)
+    and shape.items_before(depth, ancestor, below) <= item
+    and item < shape.items_before(depth, ancestor + 1, below)
+
+  if depth == below { return }
+  ancestor_is_on_path(shape, path, item, depth + 1, below)
+  if shape.follow(path, depth) is some(list) and shape.follow(path, depth + 1) is some(inner) {
+    offsets = shape.levels[depth].offsets
+    items_are_in_order(shape, depth + 1, offsets[list], inner, below)
+    items_are_in_order(shape, depth + 1, inner + 1, offsets[list + 1], below)
   }
 }
 

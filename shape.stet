@@ -260,34 +260,20 @@ pub fn Shape.values_by_list(self, depth: Int) -> Level {
 // `below`. If the depths are equal, each holds just that item.
 pub fn Shape.items_by_ancestor(self, depth: Int, below: Int) -> Level {
   require 0 <= depth <= below < @depth()
-  claim result.list_count() == @count_at(depth) and result.item_count() == @count_at(below)
-  claim every path: List<Int> {
-    if path.size >= below and @follow(path, below) is some(item) {
-      @follow(path, depth) is some(ancestor)
-        and result.offsets[ancestor] <= item < result.offsets[ancestor + 1]
-    }
-  }
+  claim @is_by_ancestor(result, depth, below)
 
   if depth == below {
     return Level(List.filled_by(@count_at(depth) + 1, index => index))
   }
 
   outer = @down_to(below)
-  level = outer.values_by_list(depth)
-  prove every path: List<Int> {
-    if path.size >= below and @follow(path, below) is some(item) {
-      @follow(path, depth) is some(ancestor)
-        and level.offsets[ancestor] <= item < level.offsets[ancestor + 1]
-    }
+  prove every index in 0..=@count_at(depth) {
+    outer.values_before(depth, index) == @items_before(depth, index, below)
   } by {
-    matching_paths(self, outer, path, below)
-    matching_paths(self, outer, path, depth)
-    if outer.follow(path, below) is some(value) {
-      value_is_under_its_path(outer, path, value, depth)
-    }
+    items_are_values(self, outer, depth, index)
   }
 
-  level
+  outer.values_by_list(depth)
 }
 
 // Returns the shape that starts with `outer`, has lists of the given sizes below that, and gives

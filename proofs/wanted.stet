@@ -5,15 +5,7 @@ part of jagged
 
 // Whether `served` gives each list of keys to the list of wanted keys that's on its path.
 spec fn follows_paths<K: Owned>(served: Level, keys: Jagged<K>, wanted: Jagged<K>) -> Bool {
-  wanted.can_serve(keys)
-    and served.list_count() == wanted.innermost_count()
-    and served.item_count() == keys.innermost_count()
-    and every path: List<Int> {
-      if path.size >= keys.depth() - 1 and keys.shape.follow(path, keys.depth() - 1) is some(list) {
-        keys.shape.follow(path, wanted.depth() - 1) is some(server)
-          and served.offsets[server] <= list < served.offsets[server + 1]
-      }
-    }
+  wanted.can_serve(keys) and keys.shape.is_by_ancestor(served, wanted.depth() - 1, keys.depth() - 1)
 }
 
 // Whether the first `count` lists have been given the wanted keys that serve them.
@@ -107,10 +99,7 @@ proof fn server_is_on_path<K: Owned>(
   claim wanted.shape.follow(path, wanted.depth() - 1) == served.holder_of(list)
 
   alike_paths(keys.shape, wanted.shape, path, wanted.depth() - 1)
-
-  // Naming the server makes this proof much quicker.
-  prove keys.shape.follow(path, wanted.depth() - 1) is some(server)
-    and served.offsets[server] <= list < served.offsets[server + 1]
+  ancestor_is_on_path(keys.shape, path, list, wanted.depth() - 1, keys.depth() - 1)
 }
 
 proof fn alike_paths(left: Shape, right: Shape, path: [Int], steps: Int) {
