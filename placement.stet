@@ -25,17 +25,11 @@ pub fn Placement.new(take group_of: List<Int>, group_count: Size) -> Placement {
   var sizes = group_sizes(group_of, group_count)
   groups = Level.from_sizes(sizes) catch _ { panic("the sizes add up to the number of items") }
   spec given = group_of
-  prove every group in 0..group_count {
-    groups.offsets[group + 1] - groups.offsets[group] == members(given, group, count).size
-  }
 
   // The sizes and the groups aren't needed again, so their memory is reused.
   var next = sizes, places = group_of, sources = List.filled(places.size, 0)
   next.copy_from(groups.offsets[..group_count])
   for item in 0..places.size {
-    invariant next.size == group_count and places.size == count and sources.size == count
-    invariant every later in item..count { places[later] == given[later] }
-    invariant every source in sources { 0 <= source < count }
     invariant every group in 0..group_count {
       next[group] == groups.offsets[group] + members(given, group, item).size
         and next[group] <= groups.offsets[group + 1]
@@ -52,7 +46,6 @@ pub fn Placement.new(take group_of: List<Int>, group_count: Size) -> Placement {
 
     group = places[item]
     proof members_grow(given, group, item + 1, count)
-    prove next[group] < groups.offsets[group + 1]
     places[item] = next[group]
     sources[next[group]] = item
     next[group] += 1
@@ -67,12 +60,7 @@ fn group_sizes(group_of: [Int], group_count: Size) -> List<Int> {
   claim every group, size in result { size == members(group_of, group, group_of.size).size }
 
   var sizes = List.filled(group_count, 0)
-  for item, group in group_of {
-    invariant sizes.size == group_count and sizes.sum() == item
-    invariant every other, size in sizes { size == members(group_of, other, item).size }
-
-    sizes[group] += 1
-  }
+  for group in group_of { sizes[group] += 1 }
 
   sizes
 }

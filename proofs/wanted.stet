@@ -79,6 +79,7 @@ proof fn earlier_lists_are_wanted<K: Owned + Key>(
   require served.item_count() == keys.innermost_count()
   claim every item in 0..group_of.size { is_served(keys, wanted, served, item) }
 
+  // Each item's group is one of its list's wanted keys, and has the item's key.
   prove every item in 0..group_of.size { is_served(keys, wanted, served, item) } by {
     list = keys.shape.levels[keys.depth() - 1].holder_of(item)
     prove list < count
@@ -120,7 +121,6 @@ proof fn served_is_wanted<K: Owned + Key>(
   claim is_wanted(keys, wanted, path) == is_served(keys, wanted, served, item)
 
   list = keys.shape.levels[keys.depth() - 1].holder_of(item)
-  prove keys.shape.follow(path, keys.depth() - 1) == list
   server_is_on_path(keys, wanted, served, path, list)
 }
 
@@ -137,6 +137,8 @@ proof fn first_unwanted_by_paths<K: Owned + Key>(
   claim is_first_unwanted(keys, wanted, path)
 
   served_is_wanted(keys, wanted, served, path, item)
+
+  // An earlier path leads to an earlier index, which was served.
   prove every other: List<Int> {
     if other.size == path.size
         and keys.shape.follow(other, path.size) is some(earlier)

@@ -143,10 +143,6 @@ pub proof fn same_array<T: Owned>(left: Jagged<T>, right: Jagged<T>, depth: Int)
   if depth < left.depth() {
     same_lists(left, right, depth, left.shape.count_at(depth))
     same_array(left, right, depth + 1)
-  } else {
-    prove every at, value in left.values {
-      identical(left.items(depth)[at], Item.value(value)) and identical(value, right.values[at])
-    }
   }
 }
 
