@@ -1,7 +1,7 @@
 # Notes
 
 ## Open questions about the spec
-None.
+- **How close to a sort's time does grouping have to be?** We take "about as long as a sort" to mean within a few times a sort of shuffled keys, and never quadratic. A sort finishes much sooner on Ints that all agree or are in order already: 4 ms for 2 million in one list, where grouping takes about 30 ms if they agree and 140 ms if they differ. The alternative is a second path for keys that come in order.
 
 ## Rules that must always hold
 1. Every array is well formed: each value and each inner list is in exactly one list.

@@ -1,5 +1,5 @@
 # jagged
-Lists of uneven lists, nested to any depth, held as one flat list of values and one list of offsets for each level. You can filter, sort, pad, reduce, flatten and regroup at any depth, and spread a shallower array across a deeper one. No call changes an array: each returns a new one.
+Lists of uneven lists, nested to any depth, held as one flat list of values and one list of offsets for each level. You can filter, sort, pad, reduce, flatten, regroup and group by key at any depth, and spread a shallower array across a deeper one. No call changes an array: each returns a new one.
 
 Add it to a Stet project with `stet add PATH/TO/THIS/FOLDER local/jagged`. Then:
 
@@ -25,6 +25,47 @@ fn main() {
 
 demo/main.stet is a longer program, which starts from records and handles a refusal.
 
+## From rows to totals, and back to rows
+```stet
+import local/jagged { Jagged }
+
+data Row { order: Int, shipment: Text, price: Int }
+
+fn main() {
+  rows = Jagged.from_list([
+    Row { order: 9, shipment: "y", price: 80 },
+    Row { order: 7, shipment: "x", price: 120 },
+    Row { order: 7, shipment: "z", price: 50 },
+    Row { order: 9, shipment: "y", price: 200 },
+    Row { order: 7, shipment: "x", price: 30 },
+  ])
+
+  // Order 8 has no rows. Wanting it gives it a place, so the discounts line up.
+  order_ids = Jagged<Int>.from_list([7, 8, 9])
+  percent_off = Jagged<Int>.from_list([10, 50, 25])
+  orders = rows.group_into(rows.map(row => row.order), order_ids)
+  shipments = orders.array.group_by(orders.array.map(row => row.shipment))
+  Console.print("{shipments.keys}")  // [["x", "z"], [], ["y"]]
+
+  charged = shipments.array.combine(percent_off, (row, off) => row.price - row.price * off / 100)
+  totals = charged.reduce(1, all => all.sum())
+  Console.print("{charged}")  // [[[108, 27], [45]], [], [[60, 150]]]
+  Console.print("{totals}")   // [180, 0, 210]
+
+  // The last grouping is undone first.
+  Console.print("{charged.put_back(shipments).put_back(orders)}")  // [60, 108, 45, 150, 27]
+
+  // To give each row its order's total, spread the totals over the rows first.
+  Console.print("{totals.broadcast_to(orders.array).put_back(orders)}")  // [210, 180, 180, 210, 180]
+}
+```
+
+- `group_by(keys)` groups the items at the keys' depth, within each list, and so adds a level. Groups come in the order in which their keys first appear. It returns a `Grouped`, which has the grouped `array` and the groups' `keys`. Keys may be whole numbers, texts or tuples of those, but floats don't compile.
+- `group_into(keys, wanted)` gives every list exactly the wanted groups, in the wanted order, even empty ones. `wanted` has any depth from 1 to the keys'. Each of its innermost lists serves all the lists at or under its path, so a flat list serves them all.
+- `put_back(grouped)` works on any array that matches `grouped.array` down to the grouped items, whatever its values are and whatever is under those items.
+
+**`put_back` goes by position, so sorting in between sends items to other places.** If you sort the grouped items, or swap groups of the same size, the array still matches and isn't refused. Each item then goes to the row of the one whose position it took. Put back first, and then sort.
+
 ## Depths and paths
 A *path* is an item's position in each list above it, from 0, and its *depth* is the length of that path. Above, the whole array is at depth 0, the orders are at 1, the shipments at 2 and the prices at 3, and `prices.get([2, 0, 1])` is 200. All of an array's values are at one depth, which is the array's. A call's `depth` is always that of the items which it drops, adds, moves or replaces.
 
@@ -39,6 +80,7 @@ A *path* is an item's position in each list above it, from 0, and its *depth* is
 | Pad or shorten | `pad_values(size, fill)`, `pad_lists(depth, size)`, which adds empty lists, and `truncate(depth, size)`. Padding never shortens a list |
 | Reduce | `reduce(depth, f)` replaces each list there by `f` of all the values under it, and `counts(depth)` by its size |
 | Remove or add a level | `flatten(depth)` replaces each list there by its contents, and `regroup(counts)` undoes that |
+| Group by key | `group_by(keys)` or `group_into(keys, wanted)`, and `put_back(grouped)` undoes either |
 | Combine two arrays | `combine(other, f)`, where either may be deeper, `broadcast_to(deeper)`, and `check_match(other)` |
 
 The closures of `filter_lists` and `sort_lists_by` are given a view. Any closure may fail, and its failure is passed on. `sort_values_by` calls its key in no set order, so the key should depend only on the value. To sort by the values of another array, `combine` the two first.
@@ -47,12 +89,14 @@ An array of optionals, such as `reduce` makes with `max`, can't be printed. Prin
 
 | A call fails with | When |
 |-|-|
-| `Mismatch { path, left_size, right_size }` | Two arrays differ on a level that both have. The path is that of the first list, in reading order, whose sizes differ |
+| `Mismatch { path, left_size, right_size }` | Two arrays differ on a level that both have. The path is that of the first list, in reading order, whose sizes differ. The array that the call was made on is on the left |
 | `BadDepth { depth, lowest, highest }` | The array has nothing at that depth for the call to work on |
 | `BadOffsets { depth, position }` | Offsets don't start at 0, or fall, or don't end at the number of items below |
 | `BadCount { path, count }` | A count for `regroup` is negative, or the counts add up to more than an Int holds |
+| `RepeatedKey { path }` | A key is wanted twice in one list. The path is the first repeat's, in `wanted` |
+| `UnwantedKey { path }` | No key is wanted twice, but an item's key isn't wanted. The path is the first such item's |
 
-Apart from sorts, a call on a whole array takes time in proportion to the values and lists that it reads and makes. Arrays share the levels that a call leaves alone, but not their values. Memory is the only limit on size and depth.
+Apart from sorts, a call on a whole array takes time in proportion to the values and lists that it reads and makes. For grouping that's on average, since it hashes the keys. On 2 million values, it took 20 to 150 ms with Int keys, and up to 0.5 s with texts. That's at most about four times as long as sorting shuffled keys in the same lists, and `put_back` took less than that sort. Arrays share the levels that a call leaves alone, but not their values. Memory is the only limit on size and depth, except that one list can have at most 2^32 - 1 groups.
 
 ## What's proved
 The proofs are checked for arrays of Int, with Int keys. Those about what a closure returns are for closures that can't fail and have no effects.
@@ -76,6 +120,15 @@ The proofs are checked for arrays of Int, with Int keys. Those about what a clos
 - `combine` and `broadcast_to` pair each value of the deeper array with the value on the same path in the other.
 - A BadCount has the path and the value of the first count that no list could have.
 
+**Grouping and putting back**
+- Each item lands, whole, in exactly one group: the one that has its key, in the item's own list. A group has no other items, and its items keep their order.
+- The groups' keys match the grouped array, so the two always combine.
+- `group_by` succeeds exactly when the keys' depth suits and their levels match. Each list's groups are its own keys, in the order in which they first appear.
+- `group_into` gives each list exactly the wanted keys that are on its path, in their order. It fails with BadDepth or Mismatch exactly when a depth or a level doesn't suit. Otherwise it fails just if a key is wanted twice, with the first repeat's path, or else if an item's key isn't wanted, with the first such item's.
+- Putting back what either call grouped is never refused, and restores the original.
+- `put_back` accepts exactly the arrays that match down to the grouped items. It moves their items whole, and by position, just as it moves the grouped array's.
+- A Mismatch from any of the three names the first list that differs, with the array that's being grouped or put back on the left.
+
 **Panics**
 - With closures that neither fail nor panic, no call panics, apart from the cases under "What's checked at run time".
 
@@ -83,15 +136,15 @@ The proofs are checked for arrays of Int, with Int keys. Those about what a clos
 - A view's `values()` goes down a level only while it has items left. Filtering, sorting and truncating never carry an empty run of items down to the next level. How long a call takes is only tested.
 
 ## What's only tested
-- **Refusals:** what a BadDepth or a BadOffsets says, which other counts `regroup` accepts, and what its Mismatch says.
+- **Refusals:** what a BadDepth or a BadOffsets says, which other counts `regroup` accepts, and what its Mismatch says. Also which refusal `group_into` gives if a depth and a level are both wrong, and how refusals print.
 - **Closures:** that each call passes on its closure's failure, that `sort_values_by` is still right if its key could fail or has effects, and that `reduce` calls its closure just once for each list.
 - **Reading:** what an array prints as, and what `offsets` and a view's `is_empty()` return.
-- **Other types:** texts and floats have a few tests, which include where a NaN sorts.
-- **Time:** test/large.stet runs the main calls on 1.8 million values, on lists of 500,000 items and on an array of depth 300,000. It fails if a check takes 5 s of CPU time, where the slowest takes under 0.2 s. That catches a quadratic call, or a `map`, `reduce`, filter, sort or truncation of values that copies the levels above them. It wouldn't catch a call that's just a few times slower.
+- **Other types:** texts and floats have a few tests, which include where a NaN sorts, and grouping by texts and tuples. test/float_keys.sh checks that grouping by floats doesn't compile.
+- **Time:** test/large.stet runs the main calls on 1.8 million values, on lists of 500,000 items and on an array of depth 300,000. It also groups one list of a million items, a million small lists and a mix, by keys that all differ and that all agree. It fails if a check takes 5 s of CPU time, where the slowest takes under 0.5 s. That catches a quadratic call, or a `map`, `reduce`, filter, sort or truncation of values that copies the levels above them. It wouldn't catch a call that's just a few times slower.
 
 The calls are also compared with a plain tree of lists, on random arrays of depths 0 to 5. Up to depth 3, those have lists of up to 70 items.
 
 ## What's checked at run time
 - A size for padding or truncating that's negative, or above 2^56, panics.
-- Running out of memory, as padding to a huge size can, stops the program.
-- `filter_lists`, `select`, `truncate` and `sort_lists_by` share two helpers, whose sums and indexes are checked as they run. Only a bug of ours could fail one of those.
+- Running out of memory, as padding to a huge size or wanting many groups in each of many lists can, stops the program.
+- `filter_lists`, `select`, `truncate`, `sort_lists_by`, grouping and putting back share two helpers, whose sums and indexes are checked as they run. Only a bug of ours could fail one of those.

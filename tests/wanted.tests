@@ -22,6 +22,9 @@ test "rows become orders and shipments, and their results go back to the rows" {
   charged = prices.combine(flat([10, 50, 25]), (price, off) => price - price * off / 100)
   expect "{charged}" == "[[[108, 27], [], [45]], [], [[60, 150]]]"
   expect charged.put_back(shipments).put_back(orders) == flat([60, 108, 45, 150, 27])
+
+  totals = charged.reduce(1, all => all.sum())
+  expect totals.broadcast_to(orders.array).put_back(orders) == flat([210, 180, 180, 210, 180])
 }
 
 // Groups [[1, 2, 3], [], [4]] by [[5, 6, 5], [], [5]], and prints the groups and their keys.
