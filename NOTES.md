@@ -1,7 +1,7 @@
 # Notes
 
 ## Open questions about the spec
-- **How close to a sort's time does grouping have to be?** We take "about as long as a sort" to mean within a few times a sort of shuffled keys, and never quadratic. A sort finishes much sooner on Ints that all agree or are in order already: 4 ms for 2 million in one list, where grouping takes about 30 ms if they agree and 140 ms if they differ. The alternative is a second path for keys that come in order.
+- **What should happen to an item whose key lies in two bands,** as 500 does in `(0, 500)` and `(500, 2000)`? The ticket on bands would put it in both groups, but rule 9 says exactly one, and `put_back` would have two results for one place. We keep rule 9, and refuse that item with AmbiguousKey and its path. Bands that overlap are fine so long as no key lies in the overlap. The alternative is to give the item to the first such band. That would suit a histogram whose float bands share their ends, but would silently choose a parcel's rate.
 
 ## Rules that must always hold
 1. Every array is well formed: each value and each inner list is in exactly one list.
@@ -14,6 +14,8 @@
 8. Putting back what I grouped is never refused, and gives me my array.
 9. When I group, each item lands, whole, in exactly one group: the one that has its key, in the item's own list.
 10. The groups' keys always match the grouped array, so the two combine.
+11. When I group into bands, every list gets exactly my bands, in my order.
+12. No item is in a band that its key lies outside.
 
 ## Other rules that a user would notice
 - The "first" path is the first in reading order: a list comes before its contents, and those come before the next list. So `[0, 1]` is named before `[1]`, though `[1]` is shallower.
@@ -35,4 +37,8 @@
 - A key that's wanted twice in one list is refused at its second appearance, even if that list serves no list of the array.
 - A Mismatch has the array that's being grouped or put back on the left.
 - Putting back goes by position, and takes any array that matches the grouped one down to the grouped items. For one that doesn't go that deep, the BadDepth has that array's depth as `depth` and `highest`, and the grouped items' as `lowest`.
-- Grouping by keys that are or hold floats doesn't compile.
+- `group_by` and `group_into` don't compile with keys that are or hold floats. Grouping into bands takes floats.
+- A band includes both its ends. One whose lowest is above its highest, or that has a NaN for an end, holds nothing, but still gets its group. A NaN key is in no band, and -0.0 is in the same bands as 0.0.
+- Bands may come in any order, and may overlap or repeat. Only an item is refused, and never a band.
+- Grouping into bands checks the keys' depth, their levels, items that are in no band, and then items that are in several. So an UnwantedKey is the refusal even if an earlier item is in two bands.
+- Grouping takes within a few times as long as a sort of shuffled keys, and is never quadratic. That goes for a thousand bands over one list of millions of keys too.
