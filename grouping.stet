@@ -37,7 +37,7 @@ pub fn Jagged.group_by<T: Owned + Copy, K: Owned + Key + Copy>(
   check_depth(keys.depth(), 1, @depth())
   @check_match(keys)
   (group_keys, group_of) = groups_that_appear(keys)
-  @grouped(proof_only(keys), group_keys, group_of)
+  @grouped_by_keys(proof_only(keys), group_keys, group_of)
 }
 
 // Groups as group_by does, but gives every list exactly the wanted groups, in the wanted order,
@@ -79,7 +79,21 @@ pub fn Jagged.group_into<T: Owned + Copy, K: Owned + Key + Copy>(
 
   served = keys.shape.items_by_ancestor(wanted.depth() - 1, keys.depth() - 1)
   (group_keys, group_of) = groups_that_are_wanted(keys, wanted, served)
-  @grouped(proof_only(keys), group_keys, group_of)
+  @grouped_by_keys(proof_only(keys), group_keys, group_of)
+}
+
+// Groups as group_by does, but gives every list one group for each band, in the order given. A band
+// is its lowest and its highest key, both included, and the groups' keys are the bands. Bands may
+// overlap, but each item's key has to lie in exactly one.
+pub fn Jagged.group_into_bands<T: Owned + Copy, K: Number>(
+  self,
+  keys: Jagged<K>,
+  bands: [(K, K)],
+) -> Grouped<T, (K, K)> fails BadDepth | Mismatch | UnwantedKey | AmbiguousKey {
+  check_depth(keys.depth(), 1, @depth())
+  @check_match(keys)
+  (group_keys, group_of) = groups_for_bands(keys, bands)
+  @grouped(group_keys, group_of)
 }
 
 // Undoes a grouping: each item goes back to where the one in its position came from, and the
@@ -106,8 +120,8 @@ pub fn Jagged.put_back<T: Owned + Copy, U: Owned, K: Owned>(
   @gathered(depth, grouped.places)
 }
 
-// Moves each item at the depth of the groups' keys into the group that has the given index.
-fn Jagged.grouped<T: Owned + Copy, K: Owned + Key>(
+// Does what `grouped` does, where each item has been given the group whose key equals its own.
+fn Jagged.grouped_by_keys<T: Owned + Copy, K: Owned + Key>(
   self,
   keys: ProofOnly<Jagged<K>>,
   take group_keys: Jagged<K>,
@@ -118,17 +132,31 @@ fn Jagged.grouped<T: Owned + Copy, K: Owned + Key>(
   claim result.has_groups_of(self, keys) and result.leads_back_to(self)
 
   proof groups_are_in_range(keys, group_keys, group_of)
+  grouped = @grouped(group_keys, group_of)
+  proof groups_hold_their_items(self, keys, old group_of, grouped)
+  grouped
+}
+
+// Moves each item at the depth of the groups' keys into the group that has the given index.
+fn Jagged.grouped<T: Owned + Copy, K: Owned>(
+  self,
+  take group_keys: Jagged<K>,
+  take group_of: List<Int>,
+) -> Grouped<T, K> {
+  proved require 1 <= group_keys.depth() <= @depth()
+    and group_of.size == @shape.count_at(group_keys.depth())
+  proved require every group in group_of { 0 <= group < group_keys.values.size }
+  claim identical(result.keys, old group_keys)
+  claim result.has_members(self, old group_of) and result.leads_back_to(self)
+
   depth = group_keys.depth()
   Placement { groups, places, sources } = Placement(group_of, group_keys.values.size)
   indexes = Jagged { shape: group_keys.shape.deepened(groups), values: sources }
-  grouped = Grouped {
+  Grouped {
     array: @gathered(depth, indexes),
     keys: group_keys,
     places: Jagged { shape: @shape.down_to(depth), values: places },
   }
-
-  proof groups_hold_their_items(self, keys, old group_of, indexes, grouped)
-  grouped
 }
 
 // Returns `indexes` with each replaced by the item that has that index at a depth of this array.
@@ -184,6 +212,19 @@ spec fn Grouped.has_groups_of<T: Owned, K: Owned + Key>(
             ),
           )
         }
+    }
+}
+
+// Whether each group has just the items that were given its index, whole and in order.
+spec fn Grouped.has_members(self, original: Jagged<T>, group_of: [Int]) -> Bool {
+  depth = @keys.depth()
+  @array.depth() == original.depth() + 1
+    and group_of.size == original.shape.count_at(depth)
+    and every group in 0..@keys.values.size {
+      identical(
+        @array.contents(depth, group),
+        original.items_at(depth, members(group_of, group, group_of.size)),
+      )
     }
 }
 

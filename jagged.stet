@@ -21,6 +21,7 @@ part proofs/stability
 part proofs/wanted
 part proofs/whole_lists
 
+import ./bands { BandFinder }
 import ./level {
   Level, Span, are_offsets, has_sizes, is_first_bad_size, items_in_span, items_line_up,
 }
@@ -29,6 +30,7 @@ import ./placement { Placement, members }
 import ./refusals { check_depth }
 import ./shape { Shape, ancestor_is_on_path, is_sound, matching_paths, value_is_under_its_path }
 
+pub type AmbiguousKey = refusals.AmbiguousKey
 pub type BadCount = refusals.BadCount
 pub type BadDepth = refusals.BadDepth
 pub type BadOffsets = refusals.BadOffsets
@@ -170,7 +172,11 @@ fn Jagged.innermost_level(self) -> read Level fails BadDepth {
 }
 
 // Returns this array with new contents in its innermost lists.
-fn Jagged.with_innermost(self, take lists: Level, take values: List<T>) -> Jagged<T> {
+fn Jagged.with_innermost<T: Owned, U: Owned>(
+  self,
+  take lists: Level,
+  take values: List<U>,
+) -> Jagged<U> {
   proved require lists.item_count() == values.size
 
   Jagged { shape: @shape.down_to(@depth() - 1).deepened(lists), values }

@@ -150,6 +150,39 @@ fn index_wanted<K: Owned + Key + Copy>(wanted: Jagged<K>, list: Int, edit positi
   }
 }
 
+// Returns the bands for each list of keys, and the index among those of the one that each key lies
+// in.
+fn groups_for_bands<K: Number>(keys: Jagged<K>, bands: [(K, K)]) -> (Jagged<(K, K)>, List<Int>)
+    fails UnwantedKey | AmbiguousKey {
+  require keys.depth() >= 1
+
+  lists = keys.shape.levels[keys.depth() - 1]
+  var group_keys = List<(K, K)>(), offsets: List<Int> = [0], group_of = List<Int>()
+  offsets.reserve(lists.list_count())
+  group_of.reserve(keys.values.size)
+
+  finder = BandFinder.new(bands)
+  for list in 0..lists.list_count() {
+    for item in lists.offsets[list]..lists.offsets[list + 1] {
+      :only(band) = finder.find(keys.values[item]) else {
+        // A key that's in no band is refused ahead of one that's in several, even if it's later.
+        if keys.values.find_where(key => finder.find(key) is :no_band) is some(unwanted) {
+          fail UnwantedKey { path: keys.shape.path_of(keys.depth(), unwanted) }
+        }
+
+        fail AmbiguousKey { path: keys.shape.path_of(keys.depth(), item) }
+      }
+
+      group_of.push(group_keys.size + band)
+    }
+
+    group_keys.extend(bands)
+    offsets.push(group_keys.size)
+  }
+
+  (keys.with_innermost(Level(offsets), group_keys), group_of)
+}
+
 // Whether each list's groups have different keys, and each item is given the one with its key.
 spec fn is_assignment<K: Owned + Key>(
   keys: Jagged<K>,

@@ -69,7 +69,7 @@ fn group_sizes(group_of: [Int], group_count: Size) -> List<Int> {
 pub spec fn members(group_of: [Int], group: Int, count: Int) -> [Int] {
   require 0 <= count <= group_of.size
   decreases count
-  claim result.size <= count
+  claim result.size <= count and every item in result { 0 <= item < count }
 
   if count == 0 { return [] }
   earlier = members(group_of, group, count - 1)

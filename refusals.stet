@@ -58,9 +58,20 @@ RepeatedKey is Shown {
   }
 }
 
-// The item at this path is the first whose key isn't among those wanted for its list.
+// The item at this path is the first whose key isn't among those wanted for its list, or is in no
+// band.
 pub data UnwantedKey { path: List<Int> }
 
 UnwantedKey is Shown {
   fn text(self) -> LogLine { "the item at path {@path} has a key that isn't wanted" }
+}
+
+// The item at this path is the first whose key lies in more than one band. It can only go in one
+// group, and to choose for the caller could give it the wrong rate.
+pub data AmbiguousKey { path: List<Int> }
+
+AmbiguousKey is Shown {
+  fn text(self) -> LogLine {
+    "the item at path {@path} has a key that's in more than one band"
+  }
 }

@@ -82,16 +82,10 @@ proof fn groups_hold_their_items<T: Owned, K: Owned + Key>(
   original: Jagged<T>,
   keys: Jagged<K>,
   group_of: [Int],
-  indexes: Jagged<Int>,
   grouped: Grouped<T, K>,
 ) {
   require original.can_be_grouped_by(keys), is_assignment(keys, grouped.keys, group_of)
-  require indexes.depth() == keys.depth() + 1, indexes.innermost_count() == grouped.keys.values.size
-  require grouped.array.is_gathered_from(original, keys.depth(), indexes)
-  require every group in 0..indexes.innermost_count() {
-    indexes.innermost(group) == members(group_of, group, group_of.size)
-  }
-
+  require grouped.has_members(original, group_of)
   claim grouped.has_groups_of(original, keys)
 
   depth = keys.depth()
@@ -116,9 +110,5 @@ proof fn groups_hold_their_items<T: Owned, K: Owned + Key>(
     }
   } by {
     members_have_key(keys, grouped.keys, group_of, list, group)
-    prove identical(
-      grouped.array.contents(depth, group),
-      original.items_at(depth, indexes.innermost(group)),
-    )
   }
 }
