@@ -1,5 +1,6 @@
+import random
 import ../jagged { AmbiguousKey, BadDepth, Jagged, Mismatch, UnwantedKey }
-import ./model { flat, three_deep, two_deep }
+import ./model { flat, samples, three_deep, two_deep }
 
 const nan = 0.0 / 0.0
 
@@ -92,4 +93,51 @@ test "an item that's in two bands is refused" {
 
 test "an item that's in no band is refused ahead of an earlier one that's in two" {
   expect banded([(0, 3), (3, 12)]) fails UnwantedKey { path: [2, 0] }
+}
+
+// Cuts the keys from 0 to 99 into bands, in any order. Now and then one is lost, or one is added
+// that may be backward or overlap the others.
+fn random_bands(edit rng: random.Rng) -> List<(Int, Int)> {
+  var bands = List<(Int, Int)>(), low = 0
+  while low < 100 {
+    high = low + rng.below(2 + 2 * low)
+    bands.push((low, high))
+    low = high + 1
+  }
+
+  if rng.below(4) == 0 { bands.remove(rng.below(bands.size)) }
+  while rng.below(2) == 0 { bands.push((rng.below(8), rng.below(8))) }
+  rng.shuffle(edit bands)
+  bands
+}
+
+test "group_into_bands agrees with the model, and is undone by put_back" (seed: u64) {
+  var rng = random.new(seed)
+  for (tree, depth) in samples(seed) {
+    array = tree.to_array(depth)
+    for at in 1..=depth {
+      keys = tree.random_keys(edit rng, at)
+      key_array = keys.to_array(at)
+      bands = random_bands(edit rng)
+      paths = keys.paths(at)
+      band_counts = keys.values().map(key => bands.count(((low, high)) => low <= key <= high))
+      if band_counts.find(0) is some(item) {
+        expect array.group_into_bands(key_array, bands) fails UnwantedKey(bad)
+          and bad.path == paths[item]
+      } else if band_counts.find_where(count => count > 1) is some(item) {
+        expect array.group_into_bands(key_array, bands) fails AmbiguousKey(bad)
+          and bad.path == paths[item]
+      } else {
+        grouped = array.group_into_bands(key_array, bands)
+        expect grouped.array == tree.banded(keys, bands, at).to_array(depth + 1)
+        expect grouped.keys
+          == keys.changed_at(at - 1, _ => :value(0)).to_array(at - 1).expand(_ => bands)
+        expect grouped.array.put_back(grouped) == array
+
+        float_bands = bands.map(((low, high)) => (F64(low), F64(high)))
+        expect array.group_into_bands(key_array.map(key => F64(key)), float_bands).array
+          == grouped.array
+      }
+    }
+  }
 }

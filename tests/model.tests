@@ -188,6 +188,24 @@ pub fn Tree.grouped_into(self, keys: Tree, group_keys: Tree, depth: Int) -> Tree
   :list(groups)
 }
 
+// Gives each list of the items at the keys' depth a group for each band, which has the items whose
+// keys lie in it.
+pub fn Tree.banded(self, keys: Tree, bands: [(Int, Int)], depth: Int) -> Tree {
+  var groups = List<Tree>()
+  if depth > 1 {
+    for position, item in @items() {
+      groups.push(item.banded(keys.at([position]), bands, depth - 1))
+    }
+  } else {
+    for (low, high) in bands {
+      is_inside = keys.changed_at(1, key => :value(if low <= key.number() <= high { 1 } else { 0 }))
+      groups.push(@items_with(is_inside, :value(1)))
+    }
+  }
+
+  :list(groups)
+}
+
 // Returns the path of the first value that equals an earlier one in its list.
 pub fn Tree.first_repeat(self, depth: Int) -> List<Int>? {
   for path in @paths(depth - 1) {
