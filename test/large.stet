@@ -3,7 +3,7 @@
 // one.
 import random
 import tasks
-import ../jagged { Jagged }
+import ../jagged { Jagged, UnwantedKey }
 
 data WrongAnswer { call: Text }
 data Stopped { call: Text, report: Text }
@@ -106,6 +106,11 @@ fn check_all(array: Jagged<Int>) {
     grouped.keys.values.size == 3 * inner.values.size and grouped.array.put_back(grouped) == array
   })
 
+  check("bands", () => {
+    grouped = array.group_into_bands(array, [(500, 999), (0, 499)])
+    grouped.keys.values.size == 2 * inner.values.size and grouped.array.put_back(grouped) == array
+  })
+
   check("paths", () => {
     array.lists(depth - 1).all(list => {
       list.is_empty() or array.get(list.path() + [0]) == list.values()[0]
@@ -135,6 +140,48 @@ fn check_grouping(title: Str, take sizes: List<Int>) {
 fn has_groups<K: Owned + Key + Copy>(array: Jagged<Int>, keys: Jagged<K>, count: Int) -> Bool {
   grouped = array.group_by(keys)
   grouped.keys.values.size == count and grouped.array.put_back(grouped) == array
+}
+
+// Makes histograms of one list, in which each key from 0 up comes once. With 100,000 bands, a call
+// that looked at each band for each key, or at each pair of bands, would take far too long.
+fn check_histograms(band_count: Size) {
+  size = 2_000_000
+  width = size / band_count
+  var rng = random.new(1), values = List.filled_by(size, at => at)
+  var bands = List.filled_by(band_count, at => (at * width, (at + 1) * width - 1))
+  rng.shuffle(edit values)
+  rng.shuffle(edit bands)
+  keys = Jagged.from_list(values)
+  even = List.filled(band_count, width)
+  Console.print("a histogram with {band_count.with_commas()} bands")
+
+  check("Int keys", () => histogram(keys, bands) == even)
+  check("float keys", () => {
+    histogram(keys.map(key => F64(key)), bands.map(((low, high)) => (F64(low), F64(high)))) == even
+  })
+
+  // One wide band holds every key, and the narrow ones inside it lie between the keys.
+  check("nested bands", () => {
+    narrow = bands.map(((low, _)) => (2 * low + 1, 2 * low + 1))
+    histogram(keys.map(key => 2 * key), narrow + [(0, 2 * size)])
+      == List.filled(band_count, 0) + [size]
+  })
+
+  // Every key but the last lies in all the bands.
+  check("refusing", () => {
+    _ = histogram(
+      Jagged.from_list(values + [-1]),
+      List.filled(band_count, (0, size)),
+    ) catch UnwantedKey(bad) {
+      return bad.path == [size]
+    }
+
+    false
+  })
+}
+
+fn histogram<K: Number>(keys: Jagged<K>, bands: [(K, K)]) -> List<Int> {
+  keys.group_into_bands(keys, bands).array.counts(1).values
 }
 
 // A call that copied the levels which it leaves alone would move 800 GB here.
@@ -175,4 +222,7 @@ fn main() {
 
   // The small lists mustn't each pay to clear a table that the huge one grew.
   check_grouping("grouping a mix", [1_000_000].list() + List.filled_by(100_000, at => 1 + at % 20))
+
+  check_histograms(1000)
+  check_histograms(100_000)
 }
