@@ -14,23 +14,38 @@ pub type BandFinder<K: Number> {
 
   // leaders[i] is chosen from the bands that lows[..=i] belong to.
   leaders: List<Leaders>,
+
+  // The position of the band that each of the lows belongs to.
+  by_low: ProofOnly<List<Int>>,
 }
+  claim is_by_low(@by_low, @bands) and @lows.size == @by_low.size
+  claim every at, band in @by_low { identical(@lows[at], @bands[band].0) }
+  claim are_running_leaders(@leaders, @bands, @by_low)
 
 // The positions of the two bands that reach highest.
 data Leaders { first: Int, second: Int? }
 
 pub fn BandFinder.new(bands: [(K, K)]) -> BandFinder<K> {
+  claim identical(result.bands, bands)
+
   by_low = positions_by_low(bands)
   BandFinder {
     bands,
     lows: by_low.map(band => bands[band].0),
     leaders: running_leaders(bands, by_low),
+    by_low: proof_only(by_low),
   }
 }
 
 // Of the bands that start at or below the key, those that reach it hold it. So only the two that
 // reach highest need a look, however many overlap.
 pub fn BandFinder.find(self, key: K) -> Found {
+  claim match result {
+    :no_band => is_in_no_band(key, @bands)
+    :only(band) => is_only_in(key, @bands, band)
+    :several => is_in_several(key, @bands)
+  }
+
   started = @lows.partition_point(low => low <= key)
   if started == 0 { return :no_band }
   leaders = @leaders[started - 1]
@@ -41,20 +56,47 @@ pub fn BandFinder.find(self, key: K) -> Found {
 
 // Returns the positions of the bands that can hold anything, in the order of their lowest keys.
 fn positions_by_low<K: Number>(bands: [(K, K)]) -> List<Int> {
-  var positions = List<Int>()
+  claim is_by_low(result, bands)
+
+  var starts = List<Start<K>>()
   for position, band in bands {
+    invariant every start in starts {
+      0 <= start.band < position
+        and can_hold(bands[start.band])
+        and identical(start.low, bands[start.band].0)
+    }
+
+    invariant every done in 0..position {
+      if can_hold(bands[done]) {
+        any start in starts { start.band == done }
+      }
+    }
+
+    invariant every later in 0..starts.size {
+      every earlier in 0..later { starts[earlier].band != starts[later].band }
+    }
+
     // This is false if either end is a NaN, so the sort and the search never meet one in a band.
-    if band.0 <= band.1 { positions.push(position) }
+    if band.0 <= band.1 { starts.push(Start { low: band.0, band: position }) }
   }
 
-  positions.sort_by(position => bands[position].0)
-  positions
+  starts.sort_by(start => start.low)
+  starts.map(start => start.band)
 }
+
+// A band's lowest key, and its position.
+data Start<K> { low: K, band: Int }
 
 // Returns the leaders among the first of some bands, among the first two, and so on.
 fn running_leaders<K: Number>(bands: [(K, K)], positions: [Int]) -> List<Leaders> {
+  proved require all_differ(positions)
+  proved require every band in positions { 0 <= band < bands.size and can_hold(bands[band]) }
+  claim are_running_leaders(result, bands, positions)
+
   var running = List<Leaders>()
-  for band in positions {
+  for at, band in positions {
+    invariant are_running_leaders(running, bands, positions[..at])
+
     running.push(
       if running.last() is some(leaders) {
         leaders.joined_by(band, bands)
@@ -68,8 +110,75 @@ fn running_leaders<K: Number>(bands: [(K, K)], positions: [Int]) -> List<Leaders
 }
 
 fn Leaders.joined_by<K: Number>(self, band: Int, bands: [(K, K)]) -> Leaders {
+  proved require 0 <= band < bands.size and 0 <= @first < bands.size
+  proved require if @second is some(second) { 0 <= second < bands.size }
+
   high = bands[band].1
   if high > bands[@first].1 { return Leaders { first: band, second: @first } }
   if @second is some(second) and high <= bands[second].1 { return self }
   Leaders { first: @first, second: band }
+}
+
+pub spec fn lies_in<K: Number>(key: K, band: (K, K)) -> Bool { band.0 <= key and key <= band.1 }
+
+pub spec fn is_in_no_band<K: Number>(key: K, bands: [(K, K)]) -> Bool {
+  every band in 0..bands.size { not lies_in(key, bands[band]) }
+}
+
+pub spec fn is_only_in<K: Number>(key: K, bands: [(K, K)], band: Int) -> Bool {
+  0 <= band < bands.size
+    and lies_in(key, bands[band])
+    and every other in 0..bands.size { other == band or not lies_in(key, bands[other]) }
+}
+
+pub spec fn is_in_several<K: Number>(key: K, bands: [(K, K)]) -> Bool {
+  any one in 0..bands.size {
+    any other in 0..bands.size {
+      one != other and lies_in(key, bands[one]) and lies_in(key, bands[other])
+    }
+  }
+}
+
+spec fn can_hold<K: Number>(band: (K, K)) -> Bool { band.0 <= band.1 }
+
+spec fn all_differ(positions: [Int]) -> Bool {
+  every later in 0..positions.size {
+    every earlier in 0..later { positions[earlier] != positions[later] }
+  }
+}
+
+// Whether these are the positions of just the bands that can hold anything, each once, in the order
+// of their lowest keys.
+spec fn is_by_low<K: Number>(positions: [Int], bands: [(K, K)]) -> Bool {
+  all_differ(positions)
+    and every band in positions { 0 <= band < bands.size and can_hold(bands[band]) }
+    and every band in 0..bands.size {
+      if can_hold(bands[band]) { positions.has(band) }
+    }
+    and every later in 0..positions.size {
+      every earlier in 0..later { bands[positions[earlier]].0 <= bands[positions[later]].0 }
+    }
+}
+
+spec fn are_running_leaders<K: Number>(
+  running: [Leaders],
+  bands: [(K, K)],
+  positions: [Int],
+) -> Bool {
+  running.size == positions.size
+    and every at, leaders in running { leaders.lead(bands, positions[..at + 1]) }
+}
+
+// Whether these are among some bands, and none of the rest reaches higher than either of them.
+spec fn Leaders.lead<K: Number>(self, bands: [(K, K)], positions: [Int]) -> Bool {
+  (every band in positions { 0 <= band < bands.size })
+    and positions.has(@first)
+    and every band in positions { bands[band].1 <= bands[@first].1 }
+    and if @second is some(second) {
+      positions.has(second)
+        and second != @first
+        and every band in positions { band == @first or bands[band].1 <= bands[second].1 }
+    } else {
+      every band in positions { band == @first }
+    }
 }
