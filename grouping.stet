@@ -90,10 +90,30 @@ pub fn Jagged.group_into_bands<T: Owned + Copy, K: Number>(
   keys: Jagged<K>,
   bands: [(K, K)],
 ) -> Grouped<T, (K, K)> fails BadDepth | Mismatch | UnwantedKey | AmbiguousKey {
+  claim (fails BadDepth or fails Mismatch) == not @can_be_grouped_by(keys)
+  claim if fails Mismatch(mismatch) { @shape.first_differs_at(keys.shape, mismatch) }
+  claim if fails UnwantedKey(bad) { is_first_in_no_band(keys, bands, bad.path) }
+  claim if fails AmbiguousKey(bad) { is_first_in_several(keys, bands, bad.path) }
+  claim if succeeds { are_the_bands(result.keys, keys, bands) }
+  claim if succeeds {
+    has_items_by_band(result, self, keys) and result.leads_back_to(self)
+  }
+
+  // No item is lost, or counted twice.
+  claim if succeeds {
+    every key in keys.values {
+      not is_in_no_band(key, bands) and not is_in_several(key, bands)
+    }
+  }
+
   check_depth(keys.depth(), 1, @depth())
   @check_match(keys)
   (group_keys, group_of) = groups_for_bands(keys, bands)
-  @grouped(group_keys, group_of)
+  proof keys_have_one_band(keys, bands, group_keys, group_of)
+  spec given = group_of
+  grouped = @grouped(group_keys, group_of)
+  proof bands_hold_their_items(self, keys, bands, given, grouped)
+  grouped
 }
 
 // Undoes a grouping: each item goes back to where the one in its position came from, and the
@@ -215,6 +235,33 @@ spec fn Grouped.has_groups_of<T: Owned, K: Owned + Key>(
     }
 }
 
+// Whether each group has just those items of its own list whose keys lie in its band, whole and in
+// order.
+spec fn has_items_by_band<T: Owned, K: Number>(
+  grouped: Grouped<T, (K, K)>,
+  original: Jagged<T>,
+  keys: Jagged<K>,
+) -> Bool {
+  require original.can_be_grouped_by(keys)
+
+  depth = keys.depth()
+  lists = keys.shape.levels[depth - 1]
+  groups = grouped.keys.shape.levels[grouped.keys.depth() - 1]
+  grouped.array.depth() == original.depth() + 1
+    and grouped.keys.has_lists_of(keys)
+    and every list in 0..keys.innermost_count() {
+      every group in groups.offsets[list]..groups.offsets[list + 1] {
+        identical(
+          grouped.array.contents(depth, group),
+          original.items_at(
+            depth,
+            in_band(lists.items_of(list), keys.values, grouped.keys.values[group]),
+          ),
+        )
+      }
+    }
+}
+
 // Whether each group has just the items that were given its index, whole and in order.
 spec fn Grouped.has_members(self, original: Jagged<T>, group_of: [Int]) -> Bool {
   depth = @keys.depth()
@@ -249,4 +296,10 @@ spec fn with_key<K: Exact + Equal>(items: [Int], keys: [K], key: K) -> [Int] {
   claim every item in result { items.has(item) }
 
   items.filter(item => 0 <= item < keys.size and keys[item] == key)
+}
+
+spec fn in_band<K: Number>(items: [Int], keys: [K], band: (K, K)) -> [Int] {
+  claim every item in result { items.has(item) }
+
+  items.filter(item => 0 <= item < keys.size and lies_in(keys[item], band))
 }

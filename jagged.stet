@@ -16,12 +16,13 @@ part sizing
 part grouping
 part keys
 part trees
+part proofs/banded
 part proofs/groups
 part proofs/stability
 part proofs/wanted
 part proofs/whole_lists
 
-import ./bands { BandFinder }
+import ./bands { BandFinder, is_in_no_band, is_in_several, is_only_in, lies_in }
 import ./level {
   Level, Span, are_offsets, has_sizes, is_first_bad_size, items_in_span, items_line_up,
 }
@@ -211,7 +212,7 @@ pub spec fn Jagged.values_under(self, depth: Int, item: Int) -> [T]? {
 
 // Whether both arrays have lists at exactly the same paths. Only the number of values in an
 // innermost list may differ.
-pub spec fn Jagged.has_lists_of(self, other: Jagged<T>) -> Bool {
+pub spec fn Jagged.has_lists_of<T: Owned, U: Owned>(self, other: Jagged<U>) -> Bool {
   @depth() == other.depth()
     and every depth in 0..@depth() - 1 { @shape.levels[depth] == other.shape.levels[depth] }
 }

@@ -155,6 +155,9 @@ fn index_wanted<K: Owned + Key + Copy>(wanted: Jagged<K>, list: Int, edit positi
 fn groups_for_bands<K: Number>(keys: Jagged<K>, bands: [(K, K)]) -> (Jagged<(K, K)>, List<Int>)
     fails UnwantedKey | AmbiguousKey {
   require keys.depth() >= 1
+  claim if fails UnwantedKey(bad) { is_first_in_no_band(keys, bands, bad.path) }
+  claim if fails AmbiguousKey(bad) { is_first_in_several(keys, bands, bad.path) }
+  claim if succeeds { is_band_assignment(keys, bands, result.0, result.1) }
 
   lists = keys.shape.levels[keys.depth() - 1]
   var group_keys = List<(K, K)>(), offsets: List<Int> = [0], group_of = List<Int>()
@@ -163,7 +166,29 @@ fn groups_for_bands<K: Number>(keys: Jagged<K>, bands: [(K, K)]) -> (Jagged<(K, 
 
   finder = BandFinder.new(bands)
   for list in 0..lists.list_count() {
+    invariant offsets.size == list + 1 and are_offsets(offsets) and offsets[list] == group_keys.size
+    invariant group_of.size == lists.offsets[list]
+    invariant every done in 0..list {
+      identical(group_keys[offsets[done]..offsets[done + 1]], bands)
+    }
+
+    invariant every done in 0..list {
+      every item in lists.offsets[done]..lists.offsets[done + 1] {
+        is_only_in(keys.values[item], bands, group_of[item] - offsets[done])
+      }
+    }
+
+    invariant every done in 0..group_of.size { not is_in_several(keys.values[done], bands) }
+
+    spec groups_before = group_of
     for item in lists.offsets[list]..lists.offsets[list + 1] {
+      invariant group_of.size == item and group_of[..groups_before.size] == groups_before
+      invariant every done in lists.offsets[list]..item {
+        is_only_in(keys.values[done], bands, group_of[done] - group_keys.size)
+      }
+
+      invariant every done in 0..item { not is_in_several(keys.values[done], bands) }
+
       :only(band) = finder.find(keys.values[item]) else {
         // A key that's in no band is refused ahead of one that's in several, even if it's later.
         if keys.values.find_where(key => finder.find(key) is :no_band) is some(unwanted) {
@@ -271,4 +296,50 @@ spec fn is_first_unwanted<K: Owned + Key>(keys: Jagged<K>, wanted: Jagged<K>, pa
         is_wanted(keys, wanted, other)
       }
     }
+}
+
+// Whether each list has the bands as its groups, and each item is given the only one that has its
+// key.
+spec fn is_band_assignment<K: Number>(
+  keys: Jagged<K>,
+  bands: [(K, K)],
+  group_keys: Jagged<(K, K)>,
+  group_of: [Int],
+) -> Bool {
+  if not are_the_bands(group_keys, keys, bands) { return false }
+  lists = keys.shape.levels[keys.depth() - 1]
+  groups = group_keys.shape.levels[keys.depth() - 1]
+  group_of.size == keys.values.size and every list in 0..keys.innermost_count() {
+    every item in lists.offsets[list]..lists.offsets[list + 1] {
+      is_only_in(keys.values[item], bands, group_of[item] - groups.offsets[list])
+    }
+  }
+}
+
+// Whether the groups' keys have a list for each list of keys, and each is the bands, in order.
+spec fn are_the_bands<K: Number>(
+  group_keys: Jagged<(K, K)>,
+  keys: Jagged<K>,
+  bands: [(K, K)],
+) -> Bool {
+  keys.depth() >= 1
+    and group_keys.has_lists_of(keys)
+    and every list in 0..keys.innermost_count() { identical(group_keys.innermost(list), bands) }
+}
+
+// Whether the key at a path is in no band, and each key before it is in one at least.
+spec fn is_first_in_no_band<K: Number>(keys: Jagged<K>, bands: [(K, K)], path: [Int]) -> Bool {
+  path.size == keys.depth()
+    and keys.shape.follow(path, path.size) is some(item)
+    and is_in_no_band(keys.values[item], bands)
+    and every earlier in 0..item { not is_in_no_band(keys.values[earlier], bands) }
+}
+
+// Whether every key is in some band, and the one at a path is the first that's in several.
+spec fn is_first_in_several<K: Number>(keys: Jagged<K>, bands: [(K, K)], path: [Int]) -> Bool {
+  path.size == keys.depth()
+    and keys.shape.follow(path, path.size) is some(item)
+    and is_in_several(keys.values[item], bands)
+    and every earlier in 0..item { not is_in_several(keys.values[earlier], bands) }
+    and every key in keys.values { not is_in_no_band(key, bands) }
 }

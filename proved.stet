@@ -51,6 +51,33 @@ pub fn group_into_then_put_back(
   restored
 }
 
+// And for a grouping into bands, of whole numbers or of floats.
+pub fn band_then_put_back(
+  array: Jagged<Int>,
+  keys: Jagged<Int>,
+  bands: [(Int, Int)],
+) -> Jagged<Int> {
+  claim succeeds and result == array
+
+  grouped = array.group_into_bands(keys, bands) catch _ { return array }
+  restored = grouped.array.put_back(grouped)
+  proof same_array(restored, array, keys.depth())
+  restored
+}
+
+pub fn band_floats_then_put_back(
+  array: Jagged<Int>,
+  keys: Jagged<F64>,
+  bands: [(F64, F64)],
+) -> Jagged<Int> {
+  claim succeeds and result == array
+
+  grouped = array.group_into_bands(keys, bands) catch _ { return array }
+  restored = grouped.array.put_back(grouped)
+  proof same_array(restored, array, keys.depth())
+  restored
+}
+
 // The groups' keys always combine with the grouped array, whichever call made them.
 pub fn label_with_keys(grouped: Grouped<Int, Int>) -> Jagged<Int> {
   claim succeeds and result.depth() == grouped.array.depth()

@@ -102,3 +102,16 @@ pub fn group(
   _ = array.group_into(keys, wanted) catch _ {}
   _ = array.put_back(grouped) catch _ {}
 }
+
+pub fn band(
+  array: Jagged<Int>,
+  keys: Jagged<Int>,
+  bands: [(Int, Int)],
+  float_keys: Jagged<F64>,
+  float_bands: [(F64, F64)],
+) {
+  claim never panics except [Picks.add, Picks.of_lists]
+
+  _ = array.group_into_bands(keys, bands) catch _ {}
+  _ = array.group_into_bands(float_keys, float_bands) catch _ {}
+}
