@@ -1,6 +1,7 @@
 // Finds the band that a key lies in. A band is its lowest and its highest key, both included.
-
-must only panic explicitly
+//
+// This file doesn't say `must only panic explicitly`, because an importer's release then rejects
+// its indexes as unproved. proofs/never_panics.stet rules out panics instead.
 
 // Which of the bands a key lies in. `only` has the band's position among those that were given.
 pub type Found = no_band | only(Int) | several

@@ -8,7 +8,7 @@ import ../jagged { Jagged, UnwantedKey }
 data WrongAnswer { call: Text }
 data Stopped { call: Text, report: Text }
 
-// The slowest check takes under 0.5 s, and a quadratic call would take minutes. This counts only
+// The slowest check takes about 0.5 s, and a quadratic call would take minutes. This counts only
 // CPU time, so a busy machine doesn't use it up.
 const cpu_limit = 5s
 
