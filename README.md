@@ -1,5 +1,5 @@
 # jagged
-Lists of uneven lists, nested to any depth, held as one flat list of values and one list of offsets for each level. You can filter, sort, pad, reduce, flatten, regroup and group by key at any depth, and spread a shallower array across a deeper one. No call changes an array: each returns a new one.
+Lists of uneven lists, nested to any depth, held as one flat list of values and one list of offsets for each level. You can filter, sort, pad, reduce, flatten, regroup and group by key or by band at any depth, and spread a shallower array across a deeper one. No call changes an array: each returns a new one.
 
 Add it to a Stet project with `stet add PATH/TO/THIS/FOLDER local/jagged`. Then:
 
@@ -60,11 +60,38 @@ fn main() {
 }
 ```
 
-- `group_by(keys)` groups the items at the keys' depth, within each list, and so adds a level. Groups come in the order in which their keys first appear. It returns a `Grouped`, which has the grouped `array` and the groups' `keys`. Keys may be whole numbers, texts or tuples of those, but floats don't compile.
+- `group_by(keys)` groups the items at the keys' depth, within each list, and so adds a level. Groups come in the order in which their keys first appear. It returns a `Grouped`, which has the grouped `array` and the groups' `keys`. Keys may be whole numbers, texts or tuples of those, but floats don't compile. Group those into bands, as below.
 - `group_into(keys, wanted)` gives every list exactly the wanted groups, in the wanted order, even empty ones. `wanted` has any depth from 1 to the keys'. Each of its innermost lists serves all the lists at or under its path, so a flat list serves them all.
 - `put_back(grouped)` works on any array that matches `grouped.array` down to the grouped items, whatever its values are and whatever is under those items.
 
 **`put_back` goes by position, so sorting in between sends items to other places.** If you sort the grouped items, or swap groups of the same size, the array still matches and isn't refused. Each item then goes to the row of the one whose position it took. Put back first, and then sort.
+
+## Postage by weight band
+```stet
+import local/jagged { Jagged }
+
+fn main() {
+  // Orders hold the weights of parcels, in grams.
+  weights = Jagged<Int>.from_lists([[700, 120, 2000], [], [500, 501]])
+  bands: List<(Int, Int)> = [(0, 500), (501, 2000), (2001, 5000)]
+  rates: List<Int> = [4, 7, 12]
+
+  banded = weights.group_into_bands(weights, bands)
+  Console.print("{banded.array}")            // [[[120], [700, 2000], []], [[], [], []], [[500], [501], []]]
+  Console.print("{banded.array.counts(2)}")  // [[1, 2, 0], [0, 0, 0], [1, 1, 0]]
+
+  // Each order has a group for each band, so each order gets the whole list of rates.
+  rate_by_group = weights.counts(1).expand(_ => rates)
+  postage = rate_by_group.broadcast_to(banded.array).put_back(banded)
+  Console.print("{postage}")  // [[7, 4, 7], [], [4, 7]]
+}
+```
+
+`group_into_bands(keys, bands)` gives every list, even an empty one, a group for each band, in the order given. A band is a pair of its lowest and its highest key, both included. The keys and the bands' ends are numbers of one type, which may be a float. The result is a `Grouped` like any other, whose `keys` are the bands, and its groups' sizes are a histogram.
+
+A band whose lowest is above its highest, or that has a NaN for an end, holds nothing. An item whose key is in no band, as a NaN always is, is refused with UnwantedKey.
+
+**An item whose key is in two bands is refused with AmbiguousKey,** since each item goes in exactly one group. Bands may overlap where no key lies. So `(0.0, 1.0)` and `(1.0, 2.0)` work until a key is exactly 1.0. To have float bands meet with no overlap and no gap, end the first at `(1.0).nextafter(0.0)`.
 
 ## Depths and paths
 A *path* is an item's position in each list above it, from 0, and its *depth* is the length of that path. Above, the whole array is at depth 0, the orders are at 1, the shipments at 2 and the prices at 3, and `prices.get([2, 0, 1])` is 200. All of an array's values are at one depth, which is the array's. A call's `depth` is always that of the items which it drops, adds, moves or replaces.
@@ -80,7 +107,7 @@ A *path* is an item's position in each list above it, from 0, and its *depth* is
 | Pad or shorten | `pad_values(size, fill)`, `pad_lists(depth, size)`, which adds empty lists, and `truncate(depth, size)`. Padding never shortens a list |
 | Reduce | `reduce(depth, f)` replaces each list there by `f` of all the values under it, and `counts(depth)` by its size |
 | Remove or add a level | `flatten(depth)` replaces each list there by its contents, and `regroup(counts)` undoes that |
-| Group by key | `group_by(keys)` or `group_into(keys, wanted)`, and `put_back(grouped)` undoes either |
+| Group by key | `group_by(keys)`, `group_into(keys, wanted)` or `group_into_bands(keys, bands)`, and `put_back(grouped)` undoes any of them |
 | Combine two arrays | `combine(other, f)`, where either may be deeper, `broadcast_to(deeper)`, and `check_match(other)` |
 
 The closures of `filter_lists` and `sort_lists_by` are given a view. Any closure may fail, and its failure is passed on. `sort_values_by` calls its key in no set order, so the key should depend only on the value. To sort by the values of another array, `combine` the two first.
@@ -94,12 +121,13 @@ An array of optionals, such as `reduce` makes with `max`, can't be printed. Prin
 | `BadOffsets { depth, position }` | Offsets don't start at 0, or fall, or don't end at the number of items below |
 | `BadCount { path, count }` | A count for `regroup` is negative, or the counts add up to more than an Int holds |
 | `RepeatedKey { path }` | A key is wanted twice in one list. The path is the first repeat's, in `wanted` |
-| `UnwantedKey { path }` | No key is wanted twice, but an item's key isn't wanted. The path is the first such item's |
+| `UnwantedKey { path }` | No key is wanted twice, but an item's key isn't wanted, or is in no band. The path is the first such item's |
+| `AmbiguousKey { path }` | Every item's key is in a band, but one is in more than one. The path is the first such item's |
 
-Apart from sorts, a call on a whole array takes time in proportion to the values and lists that it reads and makes. For grouping that's on average, since it hashes the keys. On 2 million values, it took 20 to 150 ms with Int keys, and up to 0.5 s with texts. That's at most about four times as long as sorting shuffled keys in the same lists, and `put_back` took less than that sort. Arrays share the levels that a call leaves alone, but not their values. Memory is the only limit on size and depth, except that one list can have at most 2^32 - 1 groups.
+Apart from sorts, a call on a whole array takes time in proportion to the values and lists that it reads and makes. For grouping that's on average, since it hashes the keys. On 2 million values, it took 20 to 150 ms with Int keys, and up to 0.5 s with texts. That's at most about four times as long as sorting shuffled keys in the same lists, and `put_back` took less than that sort. Grouping into bands sorts the bands once, and then makes a binary search for each key, however they overlap. With 1,000 bands, 2 million keys took about 90 ms, which is as long as their sort, and 1.5 times as long as `group_into` by the bands' numbers. Arrays share the levels that a call leaves alone, but not their values. Memory is the only limit on size and depth, except that one list can have at most 2^32 - 1 groups.
 
 ## What's proved
-The proofs are checked for arrays of Int, with Int keys. Those about what a closure returns are for closures that can't fail and have no effects.
+The proofs are checked for arrays of Int, with Int keys, and for bands with F64 keys too. Those about what a closure returns are for closures that can't fail and have no effects.
 
 **Building and reading**
 - Every array is well formed: each value and each inner list is in exactly one list. `from_offsets` accepts exactly the offsets that describe such an array.
@@ -121,13 +149,14 @@ The proofs are checked for arrays of Int, with Int keys. Those about what a clos
 - A BadCount has the path and the value of the first count that no list could have.
 
 **Grouping and putting back**
-- Each item lands, whole, in exactly one group: the one that has its key, in the item's own list. A group has no other items, and its items keep their order.
+- Each item lands, whole, in exactly one group: the one that has its key, or whose band its key lies in, in the item's own list. A group has no other items, and its items keep their order.
 - The groups' keys match the grouped array, so the two always combine.
 - `group_by` succeeds exactly when the keys' depth suits and their levels match. Each list's groups are its own keys, in the order in which they first appear.
 - `group_into` gives each list exactly the wanted keys that are on its path, in their order. It fails with BadDepth or Mismatch exactly when a depth or a level doesn't suit. Otherwise it fails just if a key is wanted twice, with the first repeat's path, or else if an item's key isn't wanted, with the first such item's.
-- Putting back what either call grouped is never refused, and restores the original.
+- `group_into_bands` gives each list exactly the bands, in their order, and no item is in a band that its key lies outside. It fails with BadDepth or Mismatch exactly when the keys' depth or a level doesn't suit. Otherwise it fails just if an item's key is in no band, with the first such item's path, or else if one is in several, with the first such item's.
+- Putting back what any of the three calls grouped is never refused, and restores the original.
 - `put_back` accepts exactly the arrays that match down to the grouped items. It moves their items whole, and by position, just as it moves the grouped array's.
-- A Mismatch from any of the three names the first list that differs, with the array that's being grouped or put back on the left.
+- A Mismatch from any of these calls names the first list that differs, with the array that's being grouped or put back on the left.
 
 **Panics**
 - With closures that neither fail nor panic, no call panics, apart from the cases under "What's checked at run time".
@@ -139,8 +168,8 @@ The proofs are checked for arrays of Int, with Int keys. Those about what a clos
 - **Refusals:** what a BadDepth or a BadOffsets says, which other counts `regroup` accepts, and what its Mismatch says. Also which refusal `group_into` gives if a depth and a level are both wrong, and how refusals print.
 - **Closures:** that each call passes on its closure's failure, that `sort_values_by` is still right if its key could fail or has effects, and that `reduce` calls its closure just once for each list.
 - **Reading:** what an array prints as, and what `offsets` and a view's `is_empty()` return.
-- **Other types:** texts and floats have a few tests, which include where a NaN sorts, and grouping by texts and tuples. test/float_keys.sh checks that grouping by floats doesn't compile.
-- **Time:** test/large.stet runs the main calls on 1.8 million values, on lists of 500,000 items and on an array of depth 300,000. It also groups one list of a million items, a million small lists and a mix, by keys that all differ and that all agree. It fails if a check takes 5 s of CPU time, where the slowest takes under 0.5 s. That catches a quadratic call, or a `map`, `reduce`, filter, sort or truncation of values that copies the levels above them. It wouldn't catch a call that's just a few times slower.
+- **Other types:** texts and floats have a few tests, which include where a NaN sorts, and grouping by texts and tuples. test/float_keys.sh checks that `group_by` and `group_into` don't compile with floats. The search for a key's band is also tested with u64 and F32, and test/importer.sh releases a program that groups F32s into bands.
+- **Time:** test/large.stet runs the main calls on 1.8 million values, on lists of 500,000 items and on an array of depth 300,000. It also groups one list of a million items, a million small lists and a mix, by keys that all differ and that all agree, and makes histograms of 2 million keys with 1,000 and 100,000 bands. It fails if a check takes 5 s of CPU time, where the slowest takes about 0.5 s. That catches a quadratic call, or a `map`, `reduce`, filter, sort or truncation of values that copies the levels above them. It wouldn't catch a call that's just a few times slower.
 
 The calls are also compared with a plain tree of lists, on random arrays of depths 0 to 5. Up to depth 3, those have lists of up to 70 items.
 
