@@ -127,7 +127,9 @@ An array of optionals, such as `reduce` makes with `max`, can't be printed. Prin
 Apart from sorts, a call on a whole array takes time in proportion to the values and lists that it reads and makes. For grouping that's on average, since it hashes the keys. On 2 million values, it took 20 to 150 ms with Int keys, and up to 0.5 s with texts. That's at most about four times as long as sorting shuffled keys in the same lists, and `put_back` took less than that sort. Grouping into bands sorts the bands once, and then makes a binary search for each key, however they overlap. With 1,000 bands, 2 million keys took about 90 ms, which is as long as their sort, and 1.5 times as long as `group_into` by the bands' numbers. Arrays share the levels that a call leaves alone, but not their values. Memory is the only limit on size and depth, except that one list can have at most 2^32 - 1 groups.
 
 ## What's proved
-The proofs are checked for arrays of Int, with Int keys, and for bands with F64 keys too. Those about what a closure returns are for closures that can't fail and have no effects.
+These rules are proved for arrays of Int with Int keys, and for bands with F64 keys too. They share two gaps:
+- A call that takes a closure is proved for the closures that this package passes to it, and not for every closure that you could write. Rules about a closure's answers cover only those that can't fail and have no effects.
+- When levels don't match, it's proved that the call is refused, and that any Mismatch has the right path. For calls other than `combine` and `check_match`, it's only tested that the refusal is a Mismatch and not a BadDepth.
 
 **Building and reading**
 - Every array is well formed: each value and each inner list is in exactly one list. `from_offsets` accepts exactly the offsets that describe such an array.
@@ -141,33 +143,33 @@ The proofs are checked for arrays of Int, with Int keys, and for bands with F64 
 - Padding adds just enough fill, or just enough empty lists, after each list's own items.
 
 **Flattening, reducing and combining**
-- `flatten` puts what was two levels down from each list directly in it, and `counts` gives each list's size.
+- `flatten` replaces each list at its depth by that list's contents, and `counts` gives each list's size.
 - Flattening a level and regrouping by its counts is never refused, and restores the original. If `regroup` accepts other counts, its new lists have those sizes and hold the array's own items.
 - `reduce` gives each list exactly the values whose paths go through it.
-- `combine`, `check_match`, `broadcast_to` and `select` succeed exactly when the shared levels match, if the depths suit the call. Their Mismatch has the two lists' sizes at its path, each on its own side. Those differ, and no list before it differs.
+- `combine`, `check_match`, `broadcast_to` and `select` succeed exactly when the call allows the arrays' depths and their shared levels match. Their Mismatch names the first list whose sizes differ, and gives both sizes.
 - `combine` and `broadcast_to` pair each value of the deeper array with the value on the same path in the other.
 - A BadCount has the path and the value of the first count that no list could have.
 
 **Grouping and putting back**
 - Each item lands, whole, in exactly one group: the one that has its key, or whose band its key lies in, in the item's own list. A group has no other items, and its items keep their order.
 - The groups' keys match the grouped array, so the two always combine.
-- `group_by` succeeds exactly when the keys' depth suits and their levels match. Each list's groups are its own keys, in the order in which they first appear.
-- `group_into` gives each list exactly the wanted keys that are on its path, in their order. It fails with BadDepth or Mismatch exactly when a depth or a level doesn't suit. Otherwise it fails just if a key is wanted twice, with the first repeat's path, or else if an item's key isn't wanted, with the first such item's.
-- `group_into_bands` gives each list exactly the bands, in their order, and no item is in a band that its key lies outside. It fails with BadDepth or Mismatch exactly when the keys' depth or a level doesn't suit. Otherwise it fails just if an item's key is in no band, with the first such item's path, or else if one is in several, with the first such item's.
+- `group_by` succeeds exactly when the keys' depth is from 1 to the array's, and their levels match the array's. Each list's groups are its own keys, in the order in which they first appear.
+- `group_into` gives each list exactly the wanted keys that are on its path, in their order. It refuses just three things, in this order: a wrong depth or level, a key that's wanted twice, and an item whose key isn't wanted. It names the first such key or item.
+- `group_into_bands` gives each list exactly the bands, in their order, and no item is in a band that its key lies outside. It refuses just three things, in this order: a wrong depth or level, an item whose key is in no band, and one whose key is in several. It names the first such item.
 - Putting back what any of the three calls grouped is never refused, and restores the original.
 - `put_back` accepts exactly the arrays that match down to the grouped items. It moves their items whole, and by position, just as it moves the grouped array's.
 - A Mismatch from any of these calls names the first list that differs, with the array that's being grouped or put back on the left.
 
 **Panics**
-- With closures that neither fail nor panic, no call panics, apart from the cases under "What's checked at run time".
+- No call panics, apart from the cases under "What's checked at run time". Your own closure still can.
 
 **Time**
-- A view's `values()` goes down a level only while it has items left. Filtering, sorting and truncating never carry an empty run of items down to the next level. How long a call takes is only tested.
+- Filtering, sorting, truncating and a view's `values()` never follow an empty list down through the levels below it. How long a call takes is only tested.
 
 ## What's only tested
-- **Refusals:** what a BadDepth or a BadOffsets says, which other counts `regroup` accepts, and what its Mismatch says. Also which refusal `group_into` gives if a depth and a level are both wrong, and how refusals print.
+- **Refusals:** what a BadDepth or a BadOffsets says, which other counts `regroup` accepts, and what its Mismatch says. Also whether a refusal is a BadDepth or a Mismatch, as above, and how refusals print.
 - **Closures:** that each call passes on its closure's failure, that `sort_values_by` is still right if its key could fail or has effects, and that `reduce` calls its closure just once for each list.
-- **Reading:** what an array prints as, and what `offsets` and a view's `is_empty()` return.
+- **Building and reading:** what an array prints as, and what `scalar`, `offsets` and a view's `is_empty()` return.
 - **Other types:** texts and floats have a few tests, which include where a NaN sorts, and grouping by texts and tuples. test/float_keys.sh checks that `group_by` and `group_into` don't compile with floats. The search for a key's band is also tested with u64 and F32, and test/importer.sh releases a program that groups F32s into bands.
 - **Time:** test/large.stet runs the main calls on 1.8 million values, on lists of 500,000 items and on an array of depth 300,000. It also groups one list of a million items, a million small lists and a mix, by keys that all differ and that all agree, and makes histograms of 2 million keys with 1,000 and 100,000 bands. It fails if a check takes 5 s of CPU time, where the slowest takes about 0.5 s. That catches a quadratic call, or a `map`, `reduce`, filter, sort or truncation of values that copies the levels above them. It wouldn't catch a call that's just a few times slower.
 
