@@ -20,3 +20,25 @@ Each of these was seen. The first three give a wrong answer with no warning, tho
 6. **Very many bands take more than "a few times a sort".** 2 million keys took 88 ms to sort, 105 ms to put in the ticket's 1,000 bands, and 1.3 s to put in a million bands.
 7. **A size of `Int.max_value()` panics,** so `truncate` can't be given that to mean "no limit".
 8. **The result of reducing by `max` can't be printed,** and `max` can't be a sort's key as it stands, since it's optional. Neither compiles.
+
+## 2027-01-06, a second review, at da9d4ed
+**No bug was found.** This one looked where the first didn't, through programs that import the package.
+
+### What was tried
+- Filtering, sorting, padding, regrouping, spreading, grouping and putting back, in released programs, with values that are `()`, Bools, bytes, i128s, Durations, variants or Maps. Also documents split into sentences and words.
+- 72,000 sorts of records by text keys, in both directions, with many ties, against a known answer. The keys were borrowed, built afresh, able to fail, or had effects. The lists had up to 600 items.
+- Closures that fail part way through six of the calls. Each failure was passed on, and the array was left as it was.
+- 2 million chains of calls on one array from several threads at once. Four programs were also run as JavaScript, and printed the same as their native builds.
+- Times with one huge key among 400,000 small ones, with a huge fill or spread value, and for `get`, `list_at`, `offsets` and `path` in long loops. Nothing was quadratic.
+- Ways for an importer to damage an array, by moving its values out or editing through `get`. Neither compiles.
+- Importers with claims of their own, or with `must only panic explicitly`, and `stet prove deps`. All passed.
+
+### For the owner to decide
+Each of these was seen. The first four give a wrong answer with no warning, though each follows the rules as they're written.
+1. **After sorting orders, one order's discount can land on another's parcels.** The prices `[[300], [100], [200]]`, less `[50, 0, 10]` percent, are `[[150], [100], [180]]`. Sort the orders by their totals first, and the same `combine` gives `[[50], [200], [270]]`. A sort keeps the number of orders, so that's never refused. README.md warns of sorting only for `put_back`, and a reader could take rule 5 in NOTES.md to rule this out. Do you want the warning for `combine` too?
+2. **`group_by` can order each list's groups differently, and `combine` goes by position.** Group `[[100, 200], [100, 200]]` by `[["book", "toy"], ["toy", "book"]]`. Give each order `[0, 50]` percent off for books and toys, in the way that README.md gives each its rates, and put that back. The result is `[[100, 100], [100, 100]]`, where `[[100, 100], [50, 200]]` was meant. `group_into` is the call for this job.
+3. **Saving every level's offsets and loading them adds a level.** `offsets` starts at depth 0, but `from_offsets` starts at depth 1. So `[[1, 2], [3]]` comes back as `[[[1, 2], [3]]]`. An array has no JSON form, so users have to write this themselves.
+4. **A NaN wins a "top N".** Sorting `[1, NaN, 5]` in descending order and truncating to 1 gives `[NaN]`. Only NOTES.md says that a NaN is the largest.
+5. **Whole numbers of a ranged type can't be grouped into bands.** With `type Grams = Int where 1 <= it <= 5000`, the keys `parcels.map(parcel => parcel.grams)` don't compile, and nor do keys of Size or Duration. `group_by` takes Grams. Mapping the keys by `Int(n)` first works.
+6. **A program that says `must not panic` can't be released with many of the calls,** though README.md says that it's proved that no call panics. `filter_values`, `reduce` and `combine` were each rejected, with Ints and harmless closures. So were `pad_values`, `truncate` and `group_by`, whose checks README.md lists. `sort_values`, `flatten` and `regroup` passed. Nothing panicked.
+7. **Grouping can be a little slower than README.md says,** which is 20 to 150 ms for 2 million Int keys, and at most about four times a sort. With keys that nearly all differ, in one list, `group_by` took 175 to 260 ms. With one key in each list it took 50 to 80 ms, which was nearly six times the sort.
