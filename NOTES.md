@@ -1,7 +1,7 @@
 # Notes
 
 ## Open questions about the spec
-- **What should happen to an item whose key lies in two bands,** as 500 does in `(0, 500)` and `(500, 2000)`? The ticket on bands would put it in both groups, but rule 9 says exactly one, and `put_back` would have two results for one place. We keep rule 9, and refuse that item with AmbiguousKey and its path. Bands that overlap are fine so long as no key lies in the overlap. The alternative is to give the item to the first such band. That would suit a histogram whose float bands share their ends, but would silently choose a parcel's rate.
+None.
 
 ## Rules that must always hold
 1. Every array is well formed: each value and each inner list is in exactly one list.
@@ -16,6 +16,7 @@
 10. The groups' keys always match the grouped array, so the two combine.
 11. When I group into bands, every list gets exactly my bands, in my order.
 12. No item is in a band that its key lies outside.
+13. An item whose key lies in two bands is refused, and never given to the first.
 
 ## Other rules that a user would notice
 - The "first" path is the first in reading order: a list comes before its contents, and those come before the next list. So `[0, 1]` is named before `[1]`, though `[1]` is shallower.
