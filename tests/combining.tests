@@ -102,3 +102,46 @@ test "combine and broadcast_to agree with the model" (seed: u64) {
     }
   }
 }
+
+fn discounted(prices: Jagged<Int>, percent_off: Jagged<Int>) -> Jagged<Int> {
+  prices.combine(percent_off, (price, off) => price - price * off / 100)
+}
+
+fn by_total(prices: Jagged<Int>) -> Jagged<Int> {
+  prices.sort_lists_by(1, order => order.values().sum())
+}
+
+test "discounts go by position, so they have to be taken off before a sort" {
+  prices = Jagged<Int>.from_lists([[300], [100], [200]])
+  percent_off = Jagged<Int>.from_list([50, 0, 10])
+  expect "{by_total(discounted(prices, percent_off))}" == "[[100], [150], [180]]"
+  expect "{discounted(by_total(prices), percent_off)}" == "[[50], [200], [270]]"
+}
+
+test "what's combined before a sort stays with its own item" (seed: u64) {
+  for (tree, depth) in samples(seed) {
+    // Each value is replaced by its own path, and is then paired with an ancestor's.
+    array = tree.to_array(depth)
+    for at in 1..depth {
+      paired = own_paths(array, depth).combine(own_paths(array, at), (own, spread) => (own, spread))
+      var sorted = paired.sort_values_by(((own, _)) => tree.at(own).number())
+      for moved in 1..depth {
+        sorted = sorted.sort_lists_by(moved, list => list.values().size)
+      }
+
+      expect sorted.values.sorted() == tree.paths(depth).map(path => (path, copy path[..at]))
+    }
+  }
+}
+
+// Returns the paths of the items at a depth, each in its item's place.
+fn own_paths(array: Jagged<Int>, depth: Int) -> Jagged<List<Int>> {
+  var paths = Jagged.scalar(List<Int>())
+  for above in 0..depth {
+    paths = paths
+      .combine(array.counts(above), (path, size) => List.filled_by(size, at => path + [at]))
+      .expand(inner => inner)
+  }
+
+  paths
+}
