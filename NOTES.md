@@ -8,7 +8,7 @@ None.
 2. Empty inner lists keep their places when I map, sort or filter values.
 3. Flattening a level and regrouping by its counts gives me back my array.
 4. Two arrays combine exactly when their shared levels match, and a refusal names the first path where they differ.
-5. A value that I spread reaches everything under its own item, and nothing else. One order's discount never lands on another order's parcel.
+5. A value that I spread reaches everything under the item in its position, and nothing else. Two arrays line up by position alone, from the outermost list down, and only their lists' sizes are checked. So a discount stays with its order if I combine first and sort afterward, and not if I sort first.
 6. Sorting, filtering and padding never move anything into another list, and lose only what I filtered out.
 7. A reduction counts each value once, for the item that holds it.
 8. Putting back what I grouped is never refused, and gives me my array.
@@ -37,7 +37,7 @@ None.
 - Grouping checks the keys' depth, their levels, the wanted keys' depth, their levels, keys that are wanted twice, and then items that aren't wanted. The first of those that's wrong is the refusal.
 - A key that's wanted twice in one list is refused at its second appearance, even if that list serves no list of the array.
 - A Mismatch has the array that's being grouped or put back on the left.
-- Putting back goes by position, and takes any array that matches the grouped one down to the grouped items. For one that doesn't go that deep, the BadDepth has that array's depth as `depth` and `highest`, and the grouped items' as `lowest`.
+- Putting back takes any array that matches the grouped one down to the grouped items. For one that doesn't go that deep, the BadDepth has that array's depth as `depth` and `highest`, and the grouped items' as `lowest`.
 - `group_by` and `group_into` don't compile with keys that are or hold floats. Grouping into bands takes floats.
 - A band includes both its ends. One whose lowest is above its highest, or that has a NaN for an end, holds nothing, but still gets its group. A NaN key is in no band, and -0.0 is in the same bands as 0.0.
 - Bands may come in any order, and may overlap or repeat. Only an item is refused, and never a band.

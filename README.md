@@ -25,6 +25,37 @@ fn main() {
 
 demo/main.stet is a longer program, which starts from records and handles a refusal.
 
+## Two arrays line up by position
+**Two arrays line up by position alone, from the outermost list down, and only their lists' sizes are checked.** That goes for every call that takes two: `combine`, `broadcast_to`, `check_match`, `select`, `regroup`, `group_by`, `group_into`, `group_into_bands` and `put_back`.
+
+An array can't say which order you meant. If you sort one of the two, or move its items in any other way, and the sizes still match, nothing is refused. Each item then gets the discount, the key or the row of the one whose position it took. So make those calls first, and sort afterward:
+
+```stet
+import local/jagged { Jagged }
+
+fn less(price: Int, off: Int) -> Int { price - price * off / 100 }
+
+fn by_total(prices: Jagged<Int>) -> Jagged<Int> {
+  prices.sort_lists_by(1, order => order.values().sum())
+}
+
+fn main() {
+  prices = Jagged<Int>.from_lists([[300], [100], [200]])
+  percent_off = Jagged<Int>.from_list([50, 0, 10])
+
+  // Safe: take the discounts off, and then sort.
+  Console.print("{by_total(prices.combine(percent_off, less))}")  // [[100], [150], [180]]
+
+  // Safe: to sort by the full prices, first pair each with its discount, so that they move together.
+  paired = prices.combine(percent_off, (price, off) => (price, off))
+  sorted = paired.sort_lists_by(1, order => order.values().sum(((price, _)) => price))
+  Console.print("{sorted.map(((price, off)) => less(price, off))}")  // [[100], [180], [150]]
+
+  // Wrong: the sort puts the order of 100 first, so that one gets the 50 percent.
+  Console.print("{by_total(prices).combine(percent_off, less)}")  // [[50], [200], [270]]
+}
+```
+
 ## From rows to totals, and back to rows
 ```stet
 import local/jagged { Jagged }
@@ -63,8 +94,6 @@ fn main() {
 - `group_by(keys)` groups the items at the keys' depth, within each list, and so adds a level. Groups come in the order in which their keys first appear. It returns a `Grouped`, which has the grouped `array` and the groups' `keys`. Keys may be whole numbers, texts or tuples of those, but floats don't compile. Group those into bands, as below.
 - `group_into(keys, wanted)` gives every list exactly the wanted groups, in the wanted order, even empty ones. `wanted` has any depth from 1 to the keys'. Each of its innermost lists serves all the lists at or under its path, so a flat list serves them all.
 - `put_back(grouped)` works on any array that matches `grouped.array` down to the grouped items, whatever its values are and whatever is under those items.
-
-**`put_back` goes by position, so sorting in between sends items to other places.** If you sort the grouped items, or swap groups of the same size, the array still matches and isn't refused. Each item then goes to the row of the one whose position it took. Put back first, and then sort.
 
 ## Postage by weight band
 ```stet
