@@ -12,6 +12,12 @@ test "nested lists become flat values and offsets" {
   expect Jagged<Int>.from_offsets([1, 2, 3], [[0, 2, 2, 3], [0, 2, 2, 3]]) == array
 }
 
+test "an array that's saved as its values and offsets is loaded as it was" {
+  array = Jagged<Int>.from_lists([[1, 2], [3]])
+  expect array.offsets(0) == [0, 2] and array.offsets(1) == [0, 2, 3]
+  expect Jagged.from_offsets(array.values, [[0, 2], [0, 2, 3]]) == array
+}
+
 test "an array with no values still has a depth" {
   expect Jagged<Int>.from_lists([]).depth() == 2
   expect Jagged<Int>.from_lists([]) != Jagged<Int>.from_list([])
