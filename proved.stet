@@ -5,6 +5,27 @@ part proofs/never_panics
 import ./jagged { Grouped, Jagged, ListView, Order, same_array }
 import ./picks { Picks }
 
+// Building from an array's values and its offsets at every depth is never refused, and gives that
+// array.
+pub fn save_then_load(array: Jagged<Int>) -> Jagged<Int> {
+  claim succeeds and result == array
+
+  Jagged.from_offsets(array.values, all_offsets(array))
+}
+
+// Offsets are accepted only if the new array reads back exactly those offsets and values.
+pub fn load_then_save(values: List<Int>, offsets: List<List<Int>>) -> Bool {
+  claim succeeds and result
+
+  // Only the building may refuse.
+  array = Jagged.from_offsets(values, offsets) catch _ { return true }
+  array.values == values and all_offsets(array) == offsets
+}
+
+fn all_offsets(array: Jagged<Int>) -> List<List<Int>> {
+  List.filled_by(array.depth(), depth => copy array.offsets(depth))
+}
+
 // Flattening a level and regrouping by its counts restores the original, and is never refused.
 pub fn flatten_then_regroup(array: Jagged<Int>, depth: Int) -> Jagged<Int> {
   require 1 <= depth < array.depth()
