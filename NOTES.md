@@ -17,12 +17,15 @@ None.
 11. When I group into bands, every list gets exactly my bands, in my order.
 12. No item is in a band that its key lies outside.
 13. An item whose key lies in two bands is refused, and never given to the first.
+14. Building from an array's values and its offsets at every depth is never refused, and gives me my array.
+15. Offsets are accepted only if the new array reads back exactly those offsets and values.
 
 ## Other rules that a user would notice
 - The "first" path is the first in reading order: a list comes before its contents, and those come before the next list. So `[0, 1]` is named before `[1]`, though `[1]` is shallower.
 - Reducing at a depth turns each item there into one value, made from all the values under it. Nothing adds across sibling lists position by position, as a column sum would.
 - A level's counts are a jagged array, and not a flat list. `[[[]], []]` and `[[], [[]]]` flatten to the same array and have the same flat counts, so a flat list couldn't restore both.
 - An array with no values still has a depth, so empty arrays of different depths aren't equal.
+- `from_offsets` checks that depth 0 has two offsets, then that each depth's start at 0 and never fall, and then where each depth's end. The first of those that's wrong is the refusal, so `[[5]]` is refused at position 1.
 - If two arrays' outermost lists differ in size, the refusal's path is `[]`.
 - A list of one item isn't stretched to match a longer one. Only a shallower array is spread.
 - `combine` checks the shapes before it calls its closure at all.

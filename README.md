@@ -122,12 +122,39 @@ A band whose lowest is above its highest, or that has a NaN for an end, holds no
 
 **An item whose key is in two bands is refused with AmbiguousKey,** since each item goes in exactly one group. Bands may overlap where no key lies. So `(0.0, 1.0)` and `(1.0, 2.0)` work until a key is exactly 1.0. To have float bands meet with no overlap and no gap, end the first at `(1.0).nextafter(0.0)`.
 
+## Saving and loading
+An array is its `values` and its `offsets(depth)` at every depth, from depth 0. `from_offsets` takes just those, and makes an array whose depth is the number of lists of offsets.
+
+```stet
+import local/jagged { Jagged }
+
+// The old form lacks the offsets for depth 0, which are 0 and the size of the outermost list.
+fn from_old_offsets(take values: List<Int>, take offsets: List<List<Int>>) -> Jagged<Int> {
+  size = if offsets.is_empty() { values.size } else { offsets[0].size - 1 }
+  offsets.insert(0, [0, size])
+  Jagged.from_offsets(values, offsets)
+}
+
+fn main() {
+  array = Jagged<Int>.from_lists([[1, 2], [3]])
+  offsets = List.filled_by(array.depth(), depth => copy array.offsets(depth))
+  Console.print("{offsets}")                                     // [[0, 2], [0, 2, 3]]
+  Console.print("{Jagged.from_offsets(array.values, offsets)}")  // [[1, 2], [3]]
+
+  Console.print("{from_old_offsets([1, 2, 3], [[0, 2, 3]])}")  // [[1, 2], [3]]
+  Console.print("{from_old_offsets([1, 2, 3], [[0, 3]])}")     // [[1, 2, 3]]
+  Console.print("{from_old_offsets([1, 2, 3], [])}")           // [1, 2, 3]
+}
+```
+
+**Load offsets in the old form, which began at depth 1, as `from_old_offsets` does.** Don't count on a refusal to tell the forms apart. If the outermost list had exactly one item, `from_offsets` accepts the old form, and gives that item alone.
+
 ## Depths and paths
 A *path* is an item's position in each list above it, from 0, and its *depth* is the length of that path. Above, the whole array is at depth 0, the orders are at 1, the shipments at 2 and the prices at 3, and `prices.get([2, 0, 1])` is 200. All of an array's values are at one depth, which is the array's. A call's `depth` is always that of the items which it drops, adds, moves or replaces.
 
 | To | Call |
 |-|-|
-| Build an array | `Jagged.scalar(value)`, `from_list(values)` and `from_lists(lists)` give depths 0, 1 and 2. `expand(f)` replaces each value by a list, and so adds a level. `from_offsets(values, offsets)` takes the offsets for depths 1 and down |
+| Build an array | `Jagged.scalar(value)`, `from_list(values)` and `from_lists(lists)` give depths 0, 1 and 2. `expand(f)` replaces each value by a list, and so adds a level. `from_offsets(values, offsets)` takes a list of offsets for each depth, from depth 0 |
 | Read it | `depth()`, `values`, `offsets(depth)`, `get(path)`, `==` and `"{array}"` |
 | Look at its lists | `list_at(path)` and `lists(depth)` return views, which have `size()`, `is_empty()`, `path()` and `values()` |
 | Map | `map(f)` |
@@ -147,7 +174,7 @@ An array of optionals, such as `reduce` makes with `max`, can't be printed. Prin
 |-|-|
 | `Mismatch { path, left_size, right_size }` | Two arrays differ on a level that both have. The path is that of the first list, in reading order, whose sizes differ. The array that the call was made on is on the left |
 | `BadDepth { depth, lowest, highest }` | The array has nothing at that depth for the call to work on |
-| `BadOffsets { depth, position }` | Offsets don't start at 0, or fall, or don't end at the number of items below |
+| `BadOffsets { depth, position }` | Offsets don't start at 0, or fall, or don't end at the number of items below. Or depth 0 doesn't have exactly two: the position is then the first that's missing, or 2 if there are more. With no lists of offsets, any number of values but one is refused at depth 0, position 0 |
 | `BadCount { path, count }` | A count for `regroup` is negative, or the counts add up to more than an Int holds |
 | `RepeatedKey { path }` | A key is wanted twice in one list. The path is the first repeat's, in `wanted` |
 | `UnwantedKey { path }` | No key is wanted twice, but an item's key isn't wanted, or is in no band. The path is the first such item's |
@@ -163,6 +190,7 @@ These rules are proved for arrays of Int with Int keys, and for bands with F64 k
 **Building and reading**
 - Every array is well formed: each value and each inner list is in exactly one list. `from_offsets` accepts exactly the offsets that describe such an array.
 - `from_list`, `from_lists`, `from_offsets` and `expand` hold just what they were given, in order.
+- Building from an array's values and its offsets at every depth is never refused, and gives that array. Offsets are accepted only if the new array reads back exactly those offsets and values.
 - `get` and `list_at` find what's at a path. A view gives its own list's size, path and values.
 
 **Mapping, filtering, sorting and padding**
@@ -198,7 +226,7 @@ These rules are proved for arrays of Int with Int keys, and for bands with F64 k
 ## What's only tested
 - **Refusals:** what a BadDepth or a BadOffsets says, which other counts `regroup` accepts, and what its Mismatch says. Also whether a refusal is a BadDepth or a Mismatch, as above, and how refusals print.
 - **Closures:** that each call passes on its closure's failure, that `sort_values_by` is still right if its key could fail or has effects, and that `reduce` calls its closure just once for each list.
-- **Building and reading:** what an array prints as, and what `scalar`, `offsets` and a view's `is_empty()` return.
+- **Building and reading:** what an array prints as, what `scalar` and a view's `is_empty()` return, and that `offsets` refuses a depth that has no lists.
 - **Other types:** texts and floats have a few tests, which include where a NaN sorts, and grouping by texts and tuples. test/float_keys.sh checks that `group_by` and `group_into` don't compile with floats. The search for a key's band is also tested with u64 and F32, and test/importer.sh releases a program that groups F32s into bands.
 - **Time:** test/large.stet runs the main calls on 1.8 million values, on lists of 500,000 items and on an array of depth 300,000. It also groups one list of a million items, a million small lists and a mix, by keys that all differ and that all agree, and makes histograms of 2 million keys with 1,000 and 100,000 bands. It fails if a check takes 5 s of CPU time, where the slowest takes about 0.5 s. That catches a quadratic call, or a `map`, `reduce`, filter, sort or truncation of values that copies the levels above them. It wouldn't catch a call that's just a few times slower.
 

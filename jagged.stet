@@ -29,7 +29,9 @@ import ./level {
 import ./picks { Picks }
 import ./placement { Placement, members }
 import ./refusals { check_depth }
-import ./shape { Shape, ancestor_is_on_path, is_sound, matching_paths, value_is_under_its_path }
+import ./shape {
+  Shape, ancestor_is_on_path, describe_a_shape, matching_paths, value_is_under_its_path,
+}
 
 pub type AmbiguousKey = refusals.AmbiguousKey
 pub type BadCount = refusals.BadCount
@@ -74,16 +76,17 @@ pub fn Jagged.from_lists(take lists: List<List<T>>) -> Jagged<T> {
   Jagged { shape: outer.deepened(Level(offsets)), values }
 }
 
-// Returns an array of depth offsets.size + 1. The offsets are those for depth 1, depth 2 and so on.
+// Takes offsets just as `offsets` gives them: one list for each depth, from depth 0. The array's
+// depth is the number of those lists, so with none there has to be exactly one value.
 pub fn Jagged.from_offsets(take values: List<T>, offsets: [List<Int>]) -> Jagged<T>
     fails BadOffsets {
-  claim succeeds == every at in 0..offsets.size { is_sound(offsets, at, (old values).size) }
+  claim succeeds == describe_a_shape(offsets, (old values).size)
   claim if succeeds {
-    result.depth() == offsets.size + 1 and identical(result.values, old values)
+    result.depth() == offsets.size and identical(result.values, old values)
   }
 
   claim if succeeds {
-    every at, given in offsets { result.shape.levels[at + 1].offsets == given }
+    every depth, given in offsets { result.shape.levels[depth].offsets == given }
   }
 
   Jagged { shape: Shape.from_offsets(offsets, values.size), values }

@@ -21,7 +21,8 @@ pub fn check_depth(depth: Int, lowest: Int, highest: Int) fails BadDepth {
 }
 
 // The offsets for the lists at this depth are wrong at this position. They have to start at 0,
-// never fall, and end at the number of items one level down.
+// never fall, and end at the number of items one level down. Depth 0 has exactly two, unless the
+// array is one value with no offsets at all.
 pub data BadOffsets { depth: Int, position: Int }
 
 BadOffsets is Shown {

@@ -26,27 +26,39 @@ pub spec fn fit_together(levels: [Level]) -> Bool {
 // Returns the shape of one value that isn't in a list.
 pub fn Shape.scalar() -> Shape { Shape { levels: [] } }
 
-// Takes the offsets of each level below the outermost list, and checks them.
+// Takes the offsets of each level, and checks them.
 pub fn Shape.from_offsets(offsets: [List<Int>], value_count: Size) -> Shape fails BadOffsets {
-  claim succeeds == every at in 0..offsets.size { is_sound(offsets, at, value_count) }
+  claim succeeds == describe_a_shape(offsets, value_count)
   claim if succeeds {
-    result.depth() == offsets.size + 1 and result.value_count() == value_count
+    result.depth() == offsets.size and result.value_count() == value_count
   }
 
   claim if succeeds {
-    every at, given in offsets { result.levels[at + 1].offsets == given }
+    every depth, given in offsets { result.levels[depth].offsets == given }
   }
 
-  for at, given in offsets {
-    if find_bad_offset(given) is some(position) { fail BadOffsets { depth: at + 1, position } }
+  // Depth 0 has exactly one item, which is either a list or a value.
+  if offsets.first() is some(outermost) {
+    if outermost.size != 2 {
+      fail BadOffsets { depth: 0, position: min(outermost.size, 2) }
+    }
+  } else if value_count != 1 {
+    fail BadOffsets { depth: 0, position: 0 }
   }
 
-  var levels: List<Level> = [Level.single(count_described(offsets, 0, value_count))]
-  for at, given in offsets {
-    invariant levels[at].item_count() == count_described(offsets, at, value_count)
+  for depth, given in offsets {
+    if find_bad_offset(given) is some(position) { fail BadOffsets { depth, position } }
+  }
 
-    if given[given.size - 1] != count_described(offsets, at + 1, value_count) {
-      fail BadOffsets { depth: at + 1, position: given.size - 1 }
+  var levels = List<Level>()
+  for depth, given in offsets {
+    invariant levels.size == depth
+    invariant if depth > 0 {
+      levels[depth - 1].item_count() == count_described(offsets, depth, value_count)
+    }
+
+    if given[given.size - 1] != count_described(offsets, depth + 1, value_count) {
+      fail BadOffsets { depth, position: given.size - 1 }
     }
 
     levels.push(Level(given))
@@ -60,8 +72,14 @@ fn count_described(offsets: [List<Int>], at: Size, value_count: Size) -> Int {
   if at < offsets.size { offsets[at].size - 1 } else { value_count }
 }
 
+// Whether there's one item at depth 0, and each other item is in exactly one list.
+pub spec fn describe_a_shape(offsets: [List<Int>], value_count: Int) -> Bool {
+  (if offsets.size == 0 { value_count == 1 } else { offsets[0].size == 2 })
+    and every at in 0..offsets.size { is_sound(offsets, at, value_count) }
+}
+
 // Whether offsets[at] shares out exactly the items one level down.
-pub spec fn is_sound(offsets: [List<Int>], at: Int, value_count: Int) -> Bool {
+spec fn is_sound(offsets: [List<Int>], at: Int, value_count: Int) -> Bool {
   require 0 <= at < offsets.size
 
   below = if at + 1 < offsets.size { offsets[at + 1].size - 1 } else { value_count }

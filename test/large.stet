@@ -37,6 +37,7 @@ fn long(size: Size) -> Jagged<Int> {
   var rng = random.new(1)
   values = List.filled_by(2 * size, _ => rng.below(1000))
   Jagged.from_offsets(values, [
+    [0, 2],
     [0, size, size + 1],
     List.filled_by(size + 1, at => at) + [2 * size],
   ])
@@ -45,8 +46,9 @@ fn long(size: Size) -> Jagged<Int> {
 // One chain of lists goes all the way down, in the middle of as many empty lists as it has levels.
 // A call that took each of those through each level would take quadratic time.
 fn deep(depth: Size) -> Jagged<Int> {
-  var levels = List.filled(depth - 1, [0, 1].list())
-  levels[0] = List.filled(depth / 2, 0) + List.filled(depth / 2, 1)
+  var levels = List.filled(depth, [0, 1].list())
+  levels[1] = List.filled(depth / 2, 0) + List.filled(depth / 2, 1)
+  levels[0] = [0, levels[1].size - 1]
   Jagged.from_offsets([7], levels)
 }
 
@@ -188,7 +190,7 @@ fn histogram<K: Number>(keys: Jagged<K>, bands: [(K, K)]) -> List<Int> {
 fn check_sharing() {
   var offsets = List.filled(1_000_000, 0)
   offsets.push(1)
-  array = Jagged<Int>.from_offsets([7], [offsets, [0, 1]])
+  array = Jagged<Int>.from_offsets([7], [[0, 1_000_000], offsets, [0, 1]])
   Console.print("1 value beside a million lists, 100,000 times over")
 
   check("map", () => repeatedly(() => array.map(n => n + 1).values == [8]))

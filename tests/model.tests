@@ -47,8 +47,8 @@ pub fn Tree.at(self, path: [Int]) -> Tree {
 // A tree needs to be told its depth, since one with no values doesn't show it.
 pub fn Tree.to_array(self, depth: Int) -> Jagged<Int> {
   if depth == 0 { return Jagged.scalar(@number()) }
-  var items = @items(), levels = List<List<Int>>()
-  for _ in 1..depth {
+  var items: List<Tree> = [self], levels = List<List<Int>>()
+  for _ in 0..depth {
     var offsets: List<Int> = [0], below = List<Tree>()
     for item in items {
       below.append(item.items())
