@@ -31,6 +31,19 @@ test "a list that goes into a band takes its contents along" {
   expect grouped.array.put_back(grouped) == array
 }
 
+type Grams = Int where 1 <= it <= 5000
+
+test "keys and bands may be whole numbers of a type that has a range" {
+  weights = Jagged<Grams>.from_list([700, 120, 500])
+  grouped = weights.group_into_bands(weights, [(1, 500), (501, 5000)])
+  expect "{grouped.array}" == "[[120, 500], [700]]"
+  expect grouped.array.put_back(grouped) == weights
+  expect weights.group_into_bands(weights, [(1, 500), (500, 5000)]) fails AmbiguousKey { path: [2] }
+
+  sizes = Jagged<Size>.from_list([0, 5, 3])
+  expect "{sizes.group_into_bands(sizes, [(0, 3), (4, 20)]).array}" == "[[0, 3], [5]]"
+}
+
 fn with_middle_key(key: F64) -> Jagged<Int> {
   keys = Jagged<F64>.from_list([0.25, key, 0.5])
   flat([1, 2, 3]).group_into_bands(keys, [(0.0, 0.5), (1.0, F64.infinity())]).array
