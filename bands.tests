@@ -34,17 +34,23 @@ test "the two zeros are the same key" {
   expect BandFinder<F64>.new([(-1.0, -0.0), (0.0, 1.0)]).find(each(0.0, -0.0)) == :several
 }
 
-// Draws up to 40 bands from some numbers, and looks for each of those in every band in turn.
-fn compare_with_scan<K: Number>(numbers: [K], seed: u64) {
+// Draws up to 40 bands from some keys, and looks for each of those in every band in turn.
+fn compare_with_scan<K: Ordered + Plain>(keys: [K], seed: u64) {
   var rng = random.new(seed)
   for count in [0, 1, 2, 3, 4, 6, 40] {
     bands = List.filled_by(count, _ => {
-      (numbers[rng.below(numbers.size)], numbers[rng.below(numbers.size)])
+      (keys[rng.below(keys.size)], keys[rng.below(keys.size)])
     })
 
     finder = BandFinder.new(bands)
-    for key in numbers {
-      holders = List.filled_by(count, at => at).filter(at => bands[at].0 <= key <= bands[at].1)
+    for key in keys {
+      holders = List.filled_by(count, at => at).filter(at => {
+        (low, high) = bands[at]
+
+        // Only what is or holds a NaN differs from itself.
+        low <= key <= high and [low, key, high].all(part => part == part)
+      })
+
       expected: Found = match holders {
         [] => :no_band
         [band] => :only(band)
@@ -61,4 +67,27 @@ test "the search agrees with a look at every band" (seed: u64) {
   compare_with_scan([u64(0), 1, 2, u64.max_value() - 1, u64.max_value()], seed)
   compare_with_scan([nan, -nan, -infinity, -1.5, -0.0, 0.0, 5e-324, 0.5, 1.5, infinity], seed)
   compare_with_scan([F32(nan), -1.5, -0.0, 0.0, 0.5, F32(infinity)], seed)
+}
+
+type Grams = Int where 1 <= it <= 5000
+type Percent = u8 where it <= 100
+type Even = Int where it % 2 == 0
+type Floor = distinct i32 where -3 <= it <= 40
+
+test "the search works for whole numbers of any type, up to the ends of its range" (seed: u64) {
+  compare_with_scan<Grams>([1, 2, 500, 501, 4999, 5000], seed)
+  compare_with_scan<Size>([0, 1, 2, (1 << 56) - 1, 1 << 56], seed)
+  compare_with_scan<Percent>([0, 1, 99, 100], seed)
+  compare_with_scan<Even>([Int.min_value(), -2, 0, 2], seed)
+  compare_with_scan<Floor>([-3, -1, 0, 39, 40], seed)
+  compare_with_scan<i128>([-(1 << 100), -1, 0, 1 << 64, 1 << 100], seed)
+}
+
+// No trait takes in every type of whole number and leaves these out.
+test "the search works for other plain values that have an order, even with a NaN inside" (seed: u64) {
+  compare_with_scan([false, true], seed)
+  compare_with_scan([0s, 1ms, 1s, 24h], seed)
+  compare_with_scan([(0, 0), (0, 9), (1, -1), (1, 0), (2, 5)], seed)
+  compare_with_scan([(0, 1.0), (0, nan), (1, -0.0), (1, 0.0), (1, nan), (1, 5.0), (2, 0.0), (2, nan)], seed)
+  compare_with_scan([(nan, 0), (0.0, 1), (-0.0, 2), (0.0, 3), (infinity, 0)], seed)
 }

@@ -72,11 +72,11 @@ pub fn group_into_then_put_back(
   restored
 }
 
-// And for a grouping into bands, of whole numbers or of floats.
-pub fn band_then_put_back(
+// And for a grouping into bands.
+fn band_then_put_back<K: Ordered + Plain>(
   array: Jagged<Int>,
-  keys: Jagged<Int>,
-  bands: [(Int, Int)],
+  keys: Jagged<K>,
+  bands: [(K, K)],
 ) -> Jagged<Int> {
   claim succeeds and result == array
 
@@ -86,17 +86,21 @@ pub fn band_then_put_back(
   restored
 }
 
-pub fn band_floats_then_put_back(
-  array: Jagged<Int>,
-  keys: Jagged<F64>,
-  bands: [(F64, F64)],
-) -> Jagged<Int> {
-  claim succeeds and result == array
+pub data Banding<K: Plain> { keys: Jagged<K>, bands: List<(K, K)> }
 
-  grouped = array.group_into_bands(keys, bands) catch _ { return array }
-  restored = grouped.array.put_back(grouped)
-  proof same_array(restored, array, keys.depth())
-  restored
+// The claims about bands are proved for each type of key that's used here. The last can hold a NaN
+// without being one.
+pub fn band_each_type(
+  array: Jagged<Int>,
+  ints: Banding<Int>,
+  sizes: Banding<Size>,
+  floats: Banding<F64>,
+  pairs: Banding<(Int, F64)>,
+) {
+  _ = band_then_put_back(array, ints.keys, ints.bands)
+  _ = band_then_put_back(array, sizes.keys, sizes.bands)
+  _ = band_then_put_back(array, floats.keys, floats.bands)
+  _ = band_then_put_back(array, pairs.keys, pairs.bands)
 }
 
 // The groups' keys always combine with the grouped array, whichever call made them.

@@ -105,13 +105,15 @@ pub fn group(
 
 pub fn band(
   array: Jagged<Int>,
-  keys: Jagged<Int>,
-  bands: [(Int, Int)],
-  float_keys: Jagged<F64>,
-  float_bands: [(F64, F64)],
+  ints: Banding<Int>,
+  sizes: Banding<Size>,
+  floats: Banding<F64>,
+  pairs: Banding<(Int, F64)>,
 ) {
   claim never panics except [Picks.add, Picks.of_lists]
 
-  _ = array.group_into_bands(keys, bands) catch _ {}
-  _ = array.group_into_bands(float_keys, float_bands) catch _ {}
+  _ = array.group_into_bands(ints.keys, ints.bands) catch _ {}
+  _ = array.group_into_bands(sizes.keys, sizes.bands) catch _ {}
+  _ = array.group_into_bands(floats.keys, floats.bands) catch _ {}
+  _ = array.group_into_bands(pairs.keys, pairs.bands) catch _ {}
 }
