@@ -116,9 +116,9 @@ fn main() {
 }
 ```
 
-`group_into_bands(keys, bands)` gives every list, even an empty one, a group for each band, in the order given. A band is a pair of its lowest and its highest key, both included. The keys and the bands' ends are numbers of one type, which may be a float. The result is a `Grouped` like any other, whose `keys` are the bands, and its groups' sizes are a histogram.
+`group_into_bands(keys, bands)` gives every list, even an empty one, a group for each band, in the order given. A band is a pair of its lowest and its highest key, both included. The keys and the bands' ends are numbers of one type. That may be a float, or any type of whole number, even one with a range, such as `Size` or `type Grams = Int where 1 <= it <= 5000`. Other plain values that have an order work too, such as Durations and tuples of numbers, but texts don't. The result is a `Grouped` like any other, whose `keys` are the bands, and its groups' sizes are a histogram.
 
-A band whose lowest is above its highest, or that has a NaN for an end, holds nothing. An item whose key is in no band, as a NaN always is, is refused with UnwantedKey.
+A band whose lowest is above its highest, or that has a NaN for an end, holds nothing. An item whose key is in no band, as a NaN always is, is refused with UnwantedKey. A key or an end that holds a NaN, as `(1, NaN)` does, counts as one.
 
 **An item whose key is in two bands is refused with AmbiguousKey,** since each item goes in exactly one group. Bands may overlap where no key lies. So `(0.0, 1.0)` and `(1.0, 2.0)` work until a key is exactly 1.0. To have float bands meet with no overlap and no gap, end the first at `(1.0).nextafter(0.0)`.
 
@@ -183,7 +183,7 @@ An array of optionals, such as `reduce` makes with `max`, can't be printed. Prin
 Apart from sorts, a call on a whole array takes time in proportion to the values and lists that it reads and makes. For grouping that's on average, since it hashes the keys. On 2 million values, it took 20 to 150 ms with Int keys, and up to 0.5 s with texts. That's at most about four times as long as sorting shuffled keys in the same lists, and `put_back` took less than that sort. Grouping into bands sorts the bands once, and then makes a binary search for each key, however they overlap. With 1,000 bands, 2 million keys took about 90 ms, which is as long as their sort, and 1.5 times as long as `group_into` by the bands' numbers. Arrays share the levels that a call leaves alone, but not their values. Memory is the only limit on size and depth, except that one list can have at most 2^32 - 1 groups.
 
 ## What's proved
-These rules are proved for arrays of Int with Int keys, and for bands with F64 keys too. They share two gaps:
+These rules are proved for arrays of Int with Int keys, and for bands with keys of Size, F64 and `(Int, F64)` too. They share two gaps:
 - A call that takes a closure is proved for the closures that this package passes to it, and not for every closure that you could write. Rules about a closure's answers cover only those that can't fail and have no effects.
 - When levels don't match, it's proved that the call is refused, and that any Mismatch has the right path. For calls other than `combine` and `check_match`, it's only tested that the refusal is a Mismatch and not a BadDepth.
 
@@ -227,7 +227,7 @@ These rules are proved for arrays of Int with Int keys, and for bands with F64 k
 - **Refusals:** what a BadDepth or a BadOffsets says, which other counts `regroup` accepts, and what its Mismatch says. Also whether a refusal is a BadDepth or a Mismatch, as above, and how refusals print.
 - **Closures:** that each call passes on its closure's failure, that `sort_values_by` is still right if its key could fail or has effects, and that `reduce` calls its closure just once for each list.
 - **Building and reading:** what an array prints as, what `scalar` and a view's `is_empty()` return, and that `offsets` refuses a depth that has no lists.
-- **Other types:** texts and floats have a few tests, which include where a NaN sorts, and grouping by texts and tuples. test/float_keys.sh checks that `group_by` and `group_into` don't compile with floats. The search for a key's band is also tested with u64 and F32, and test/importer.sh releases a program that groups F32s into bands.
+- **Other types:** texts and floats have a few tests, which include where a NaN sorts, and grouping by texts and tuples. test/float_keys.sh checks that `group_by` and `group_into` don't compile with floats. The search for a key's band is also tested with u64, i128, F32, whole numbers with ranges, Bools, Durations and tuples, and test/importer.sh releases a program that groups F32s, grams and sizes into bands.
 - **Time:** test/large.stet runs the main calls on 1.8 million values, on lists of 500,000 items and on an array of depth 300,000. It also groups one list of a million items, a million small lists and a mix, by keys that all differ and that all agree, and makes histograms of 2 million keys with 1,000 and 100,000 bands. It fails if a check takes 5 s of CPU time, where the slowest takes about 0.5 s. That catches a quadratic call, or a `map`, `reduce`, filter, sort or truncation of values that copies the levels above them. It wouldn't catch a call that's just a few times slower.
 
 The calls are also compared with a plain tree of lists, on random arrays of depths 0 to 5. Up to depth 3, those have lists of up to 70 items. test/readme.sh runs the programs on this page, and checks what they print.

@@ -7,7 +7,7 @@
 pub type Found = no_band | only(Int) | several
 
 // Bands that are arranged for a binary search. They may come in any order, and may overlap.
-pub type BandFinder<K: Number> {
+pub type BandFinder<K: Ordered + Plain> {
   pub readonly bands: List<(K, K)>,
 
   // The lowest key of each band that can hold anything, in ascending order.
@@ -47,6 +47,7 @@ pub fn BandFinder.find(self, key: K) -> Found {
     :several => is_in_several(key, @bands)
   }
 
+  if has_nan(key) { return :no_band }
   started = @lows.partition_point(low => low <= key)
   if started == 0 { return :no_band }
   leaders = @leaders[started - 1]
@@ -56,7 +57,7 @@ pub fn BandFinder.find(self, key: K) -> Found {
 }
 
 // Returns the positions of the bands that can hold anything, in the order of their lowest keys.
-fn positions_by_low<K: Number>(bands: [(K, K)]) -> List<Int> {
+fn positions_by_low<K: Ordered + Plain>(bands: [(K, K)]) -> List<Int> {
   claim is_by_low(result, bands)
 
   var starts = List<Start<K>>()
@@ -77,7 +78,8 @@ fn positions_by_low<K: Number>(bands: [(K, K)]) -> List<Int> {
       every earlier in 0..later { starts[earlier].band != starts[later].band }
     }
 
-    // This is false if either end is a NaN, so the sort and the search never meet one in a band.
+    // The sort and the search need ends that all compare with each other.
+    if has_nan(band) { continue }
     if band.0 <= band.1 { starts.push(Start { low: band.0, band: position }) }
   }
 
@@ -89,7 +91,7 @@ fn positions_by_low<K: Number>(bands: [(K, K)]) -> List<Int> {
 data Start<K> { low: K, band: Int }
 
 // Returns the leaders among the first of some bands, among the first two, and so on.
-fn running_leaders<K: Number>(bands: [(K, K)], positions: [Int]) -> List<Leaders> {
+fn running_leaders<K: Ordered + Plain>(bands: [(K, K)], positions: [Int]) -> List<Leaders> {
   proved require all_differ(positions)
   proved require every band in positions { 0 <= band < bands.size and can_hold(bands[band]) }
   claim are_running_leaders(result, bands, positions)
@@ -110,7 +112,7 @@ fn running_leaders<K: Number>(bands: [(K, K)], positions: [Int]) -> List<Leaders
   running
 }
 
-fn Leaders.joined_by<K: Number>(self, band: Int, bands: [(K, K)]) -> Leaders {
+fn Leaders.joined_by<K: Ordered + Plain>(self, band: Int, bands: [(K, K)]) -> Leaders {
   proved require 0 <= band < bands.size and 0 <= @first < bands.size
   proved require if @second is some(second) { 0 <= second < bands.size }
 
@@ -120,19 +122,25 @@ fn Leaders.joined_by<K: Number>(self, band: Int, bands: [(K, K)]) -> Leaders {
   Leaders { first: @first, second: band }
 }
 
-pub spec fn lies_in<K: Number>(key: K, band: (K, K)) -> Bool { band.0 <= key and key <= band.1 }
+// Whether a value is a NaN, or holds one as `(1, NaN)` does. No other value differs from itself.
+fn has_nan<V: Equal>(value: V) -> Bool { value != value }
 
-pub spec fn is_in_no_band<K: Number>(key: K, bands: [(K, K)]) -> Bool {
+// Nothing that is or holds a NaN, and so differs from itself, lies in a band or ends one.
+pub spec fn lies_in<K: Ordered + Plain>(key: K, band: (K, K)) -> Bool {
+  key == key and band == band and band.0 <= key and key <= band.1
+}
+
+pub spec fn is_in_no_band<K: Ordered + Plain>(key: K, bands: [(K, K)]) -> Bool {
   every band in 0..bands.size { not lies_in(key, bands[band]) }
 }
 
-pub spec fn is_only_in<K: Number>(key: K, bands: [(K, K)], band: Int) -> Bool {
+pub spec fn is_only_in<K: Ordered + Plain>(key: K, bands: [(K, K)], band: Int) -> Bool {
   0 <= band < bands.size
     and lies_in(key, bands[band])
     and every other in 0..bands.size { other == band or not lies_in(key, bands[other]) }
 }
 
-pub spec fn is_in_several<K: Number>(key: K, bands: [(K, K)]) -> Bool {
+pub spec fn is_in_several<K: Ordered + Plain>(key: K, bands: [(K, K)]) -> Bool {
   any one in 0..bands.size {
     any other in 0..bands.size {
       one != other and lies_in(key, bands[one]) and lies_in(key, bands[other])
@@ -140,7 +148,7 @@ pub spec fn is_in_several<K: Number>(key: K, bands: [(K, K)]) -> Bool {
   }
 }
 
-spec fn can_hold<K: Number>(band: (K, K)) -> Bool { band.0 <= band.1 }
+spec fn can_hold<K: Ordered + Plain>(band: (K, K)) -> Bool { band == band and band.0 <= band.1 }
 
 spec fn all_differ(positions: [Int]) -> Bool {
   every later in 0..positions.size {
@@ -150,7 +158,7 @@ spec fn all_differ(positions: [Int]) -> Bool {
 
 // Whether these are the positions of just the bands that can hold anything, each once, in the order
 // of their lowest keys.
-spec fn is_by_low<K: Number>(positions: [Int], bands: [(K, K)]) -> Bool {
+spec fn is_by_low<K: Ordered + Plain>(positions: [Int], bands: [(K, K)]) -> Bool {
   all_differ(positions)
     and every band in positions { 0 <= band < bands.size and can_hold(bands[band]) }
     and every band in 0..bands.size {
@@ -161,7 +169,7 @@ spec fn is_by_low<K: Number>(positions: [Int], bands: [(K, K)]) -> Bool {
     }
 }
 
-spec fn are_running_leaders<K: Number>(
+spec fn are_running_leaders<K: Ordered + Plain>(
   running: [Leaders],
   bands: [(K, K)],
   positions: [Int],
@@ -171,7 +179,7 @@ spec fn are_running_leaders<K: Number>(
 }
 
 // Whether these are among some bands, and none of the rest reaches higher than either of them.
-spec fn Leaders.lead<K: Number>(self, bands: [(K, K)], positions: [Int]) -> Bool {
+spec fn Leaders.lead<K: Ordered + Plain>(self, bands: [(K, K)], positions: [Int]) -> Bool {
   (every band in positions { 0 <= band < bands.size })
     and positions.has(@first)
     and every band in positions { bands[band].1 <= bands[@first].1 }

@@ -38,9 +38,7 @@ test "the two zeros are the same key" {
 fn compare_with_scan<K: Ordered + Plain>(keys: [K], seed: u64) {
   var rng = random.new(seed)
   for count in [0, 1, 2, 3, 4, 6, 40] {
-    bands = List.filled_by(count, _ => {
-      (keys[rng.below(keys.size)], keys[rng.below(keys.size)])
-    })
+    bands = List.filled_by(count, _ => { (keys[rng.below(keys.size)], keys[rng.below(keys.size)]) })
 
     finder = BandFinder.new(bands)
     for key in keys {
@@ -84,10 +82,15 @@ test "the search works for whole numbers of any type, up to the ends of its rang
 }
 
 // No trait takes in every type of whole number and leaves these out.
-test "the search works for other plain values that have an order, even with a NaN inside" (seed: u64) {
+test "the search works for other plain values that have an order, even with a NaN inside" (
+  seed: u64,
+) {
   compare_with_scan([false, true], seed)
   compare_with_scan([0s, 1ms, 1s, 24h], seed)
   compare_with_scan([(0, 0), (0, 9), (1, -1), (1, 0), (2, 5)], seed)
-  compare_with_scan([(0, 1.0), (0, nan), (1, -0.0), (1, 0.0), (1, nan), (1, 5.0), (2, 0.0), (2, nan)], seed)
+  compare_with_scan(
+    [(0, 1.0), (0, nan), (1, -0.0), (1, 0.0), (1, nan), (1, 5.0), (2, 0.0), (2, nan)],
+    seed,
+  )
   compare_with_scan([(nan, 0), (0.0, 1), (-0.0, 2), (0.0, 3), (infinity, 0)], seed)
 }

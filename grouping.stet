@@ -84,8 +84,9 @@ pub fn Jagged.group_into<T: Owned + Copy, K: Owned + Key + Copy>(
 
 // Groups as group_by does, but gives every list one group for each band, in the order given. A band
 // is its lowest and its highest key, both included, and the groups' keys are the bands. Bands may
-// overlap, but each item's key has to lie in exactly one.
-pub fn Jagged.group_into_bands<T: Owned + Copy, K: Number>(
+// overlap, but each item's key has to lie in exactly one. K isn't asked to be a Number, since a
+// type of whole number that has a range isn't one.
+pub fn Jagged.group_into_bands<T: Owned + Copy, K: Ordered + Plain>(
   self,
   keys: Jagged<K>,
   bands: [(K, K)],
@@ -237,7 +238,7 @@ spec fn Grouped.has_groups_of<T: Owned, K: Owned + Key>(
 
 // Whether each group has just those items of its own list whose keys lie in its band, whole and in
 // order.
-spec fn has_items_by_band<T: Owned, K: Number>(
+spec fn has_items_by_band<T: Owned, K: Ordered + Plain>(
   grouped: Grouped<T, (K, K)>,
   original: Jagged<T>,
   keys: Jagged<K>,
@@ -298,7 +299,7 @@ spec fn with_key<K: Exact + Equal>(items: [Int], keys: [K], key: K) -> [Int] {
   items.filter(item => 0 <= item < keys.size and keys[item] == key)
 }
 
-spec fn in_band<K: Number>(items: [Int], keys: [K], band: (K, K)) -> [Int] {
+spec fn in_band<K: Ordered + Plain>(items: [Int], keys: [K], band: (K, K)) -> [Int] {
   claim every item in result { items.has(item) }
 
   items.filter(item => 0 <= item < keys.size and lies_in(keys[item], band))

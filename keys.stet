@@ -152,8 +152,10 @@ fn index_wanted<K: Owned + Key + Copy>(wanted: Jagged<K>, list: Int, edit positi
 
 // Returns the bands for each list of keys, and the index among those of the one that each key lies
 // in.
-fn groups_for_bands<K: Number>(keys: Jagged<K>, bands: [(K, K)]) -> (Jagged<(K, K)>, List<Int>)
-    fails UnwantedKey | AmbiguousKey {
+fn groups_for_bands<K: Ordered + Plain>(
+  keys: Jagged<K>,
+  bands: [(K, K)],
+) -> (Jagged<(K, K)>, List<Int>) fails UnwantedKey | AmbiguousKey {
   require keys.depth() >= 1
   claim if fails UnwantedKey(bad) { is_first_in_no_band(keys, bands, bad.path) }
   claim if fails AmbiguousKey(bad) { is_first_in_several(keys, bands, bad.path) }
@@ -300,7 +302,7 @@ spec fn is_first_unwanted<K: Owned + Key>(keys: Jagged<K>, wanted: Jagged<K>, pa
 
 // Whether each list has the bands as its groups, and each item is given the only one that has its
 // key.
-spec fn is_band_assignment<K: Number>(
+spec fn is_band_assignment<K: Ordered + Plain>(
   keys: Jagged<K>,
   bands: [(K, K)],
   group_keys: Jagged<(K, K)>,
@@ -317,7 +319,7 @@ spec fn is_band_assignment<K: Number>(
 }
 
 // Whether the groups' keys have a list for each list of keys, and each is the bands, in order.
-spec fn are_the_bands<K: Number>(
+spec fn are_the_bands<K: Ordered + Plain>(
   group_keys: Jagged<(K, K)>,
   keys: Jagged<K>,
   bands: [(K, K)],
@@ -328,7 +330,11 @@ spec fn are_the_bands<K: Number>(
 }
 
 // Whether the key at a path is in no band, and each key before it is in one at least.
-spec fn is_first_in_no_band<K: Number>(keys: Jagged<K>, bands: [(K, K)], path: [Int]) -> Bool {
+spec fn is_first_in_no_band<K: Ordered + Plain>(
+  keys: Jagged<K>,
+  bands: [(K, K)],
+  path: [Int],
+) -> Bool {
   path.size == keys.depth()
     and keys.shape.follow(path, path.size) is some(item)
     and is_in_no_band(keys.values[item], bands)
@@ -336,7 +342,11 @@ spec fn is_first_in_no_band<K: Number>(keys: Jagged<K>, bands: [(K, K)], path: [
 }
 
 // Whether every key is in some band, and the one at a path is the first that's in several.
-spec fn is_first_in_several<K: Number>(keys: Jagged<K>, bands: [(K, K)], path: [Int]) -> Bool {
+spec fn is_first_in_several<K: Ordered + Plain>(
+  keys: Jagged<K>,
+  bands: [(K, K)],
+  path: [Int],
+) -> Bool {
   path.size == keys.depth()
     and keys.shape.follow(path, path.size) is some(item)
     and is_in_several(keys.values[item], bands)

@@ -2,7 +2,7 @@
 
 part of jagged
 
-proof fn keys_have_one_band<K: Number>(
+proof fn keys_have_one_band<K: Ordered + Plain>(
   keys: Jagged<K>,
   bands: [(K, K)],
   group_keys: Jagged<(K, K)>,
@@ -30,7 +30,7 @@ proof fn keys_have_one_band<K: Number>(
 }
 
 // The items that are given a group are those in its list whose keys lie in its band.
-proof fn members_lie_in_band<K: Number>(
+proof fn members_lie_in_band<K: Ordered + Plain>(
   keys: Jagged<K>,
   bands: [(K, K)],
   group_keys: Jagged<(K, K)>,
@@ -64,7 +64,7 @@ proof fn members_lie_in_band<K: Number>(
   band_members_in_range(group_of, group, keys.values, band, start, end, group_of.size)
 }
 
-proof fn band_members_in_range<K: Number>(
+proof fn band_members_in_range<K: Ordered + Plain>(
   group_of: [Int],
   group: Int,
   keys: [K],
@@ -87,7 +87,7 @@ proof fn band_members_in_range<K: Number>(
   }
 }
 
-proof fn bands_hold_their_items<T: Owned, K: Number>(
+proof fn bands_hold_their_items<T: Owned, K: Ordered + Plain>(
   original: Jagged<T>,
   keys: Jagged<K>,
   bands: [(K, K)],
