@@ -236,3 +236,8 @@ The calls are also compared with a plain tree of lists, on random arrays of dept
 - A size for padding or truncating that's negative, or above 2^56, panics.
 - Running out of memory, as padding to a huge size or wanting many groups in each of many lists can, stops the program.
 - `filter_lists`, `select`, `truncate`, `sort_lists_by`, grouping and putting back share two helpers, whose sums and indexes are checked as they run. Only a bug of ours could fail one of those.
+
+## In a program that must not panic
+A program that says `must not panic` can't use the calls that share those two helpers: `filter_lists`, `select`, `truncate`, `sort_lists_by`, `group_by`, `group_into`, `group_into_bands` and `put_back`. If it makes one of them, its release may name its other calls on arrays too.
+
+With whole numbers, and closures that can't panic, it can be released with every other call. For `pad_values` and `pad_lists`, the size has to be known to be in range, as a `Size` is. Each release proves that for its own program. test/no_panics.sh releases one that makes all those calls, with Int, u64 and a type that has a range.

@@ -75,9 +75,10 @@ fn spread<T: Owned, U: Owned, V: Owned, E>(
   deep: Jagged<U>,
   pair: fn(T, U) -> V fails E,
 ) -> Jagged<V> fails E {
-  proved require shallow.depth() < deep.depth() and shallow.shape.matches(deep.shape)
+  require shallow.depth() < deep.depth()
+  require shallow.values.size == deep.shape.count_at(shallow.depth())
   claim if succeeds { result.shape == deep.shape }
-  claim if E is nothing and succeeds {
+  claim if E is nothing and succeeds and shallow.shape.matches(deep.shape) {
     every path: List<Int> {
       if deep.value_along(path) is some(inner) {
         shallow.value_along(path) is some(outer)
@@ -114,7 +115,9 @@ fn spread<T: Owned, U: Owned, V: Owned, E>(
   }
 
   prove every path: List<Int> {
-    if path.size >= deep.depth() and deep.shape.follow(path, deep.depth()) is some(at) {
+    if shallow.shape.matches(deep.shape)
+        and path.size >= deep.depth()
+        and deep.shape.follow(path, deep.depth()) is some(at) {
       shallow.shape.follow(path, shallow.depth()) is some(list)
         and offsets[list] <= at < offsets[list + 1]
     }

@@ -165,6 +165,7 @@ pub fn Jagged.reduce<T: Owned, U: Owned, E>(
 // Returns the items that one of a level's lists holds.
 fn items_of<T: Any>(level: Level, list: Int, items: [T]) -> [T] {
   from items
+  require 0 <= list < level.list_count(), level.item_count() == items.size
 
   items[level.offsets[list]..level.offsets[list + 1]]
 }
@@ -181,7 +182,8 @@ fn Jagged.with_innermost<T: Owned, U: Owned>(
   take lists: Level,
   take values: List<U>,
 ) -> Jagged<U> {
-  proved require lists.item_count() == values.size
+  require @depth() >= 1, lists.list_count() == @shape.count_at(@depth() - 1)
+  require lists.item_count() == values.size
 
   Jagged { shape: @shape.down_to(@depth() - 1).deepened(lists), values }
 }

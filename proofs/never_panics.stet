@@ -1,6 +1,10 @@
 // The other claims are about calls that return, so a call that panicked would meet them all. These
 // make the calls with any arguments, and with closures that don't panic. They catch each refusal,
 // so that one call's success says nothing about the next one's arguments.
+//
+// An importer that says `must not panic` needs more, which test/no_panics.sh checks. Each helper
+// has to state what its guards rely on in a plain `require`, since a `proved require` isn't enough
+// there.
 
 part of proved
 
