@@ -120,7 +120,21 @@ fn main() {
 
 A band whose lowest is above its highest, or that has a NaN for an end, holds nothing. An item whose key is in no band, as a NaN always is, is refused with UnwantedKey. A key or an end that holds a NaN, as `(1, NaN)` does, counts as one.
 
-**An item whose key is in two bands is refused with AmbiguousKey,** since each item goes in exactly one group. Bands may overlap where no key lies. So `(0.0, 1.0)` and `(1.0, 2.0)` work until a key is exactly 1.0. To have float bands meet with no overlap and no gap, end the first at `(1.0).nextafter(0.0)`.
+**An item whose key is in two bands is refused with AmbiguousKey,** since each item goes in exactly one group. Bands may overlap where no key lies. So `(0.0, 1.0)` and `(1.0, 2.0)` work until a key is exactly 1.0.
+
+To have float bands meet with no overlap and no gap, end each at the float just below the next one's start:
+
+```stet
+import local/jagged { Jagged }
+
+fn just_below(start: F64) -> F64 { start.nextafter(0.0) }
+
+fn main() {
+  bands: List<(F64, F64)> = [(-9.0, just_below(-1.0)), (-1.0, just_below(0.0)), (0.0, 9.0)]
+  keys = Jagged<F64>.from_list([0.0, -1.0, -1.5, -0.5])
+  Console.print("{keys.group_into_bands(keys, bands).array}")  // [[-1.5], [-1, -0.5], [0]]
+}
+```
 
 ## Saving and loading
 An array is its `values` and its `offsets(depth)` at every depth, from depth 0. `from_offsets` takes just those, and makes an array whose depth is the number of lists of offsets.
