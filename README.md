@@ -127,7 +127,8 @@ To have float bands meet with no overlap and no gap, end each at the float just 
 ```stet
 import local/jagged { Jagged }
 
-fn just_below(start: F64) -> F64 { start.nextafter(0.0) }
+// This works for any finite start, even zero or below.
+fn just_below(start: F64) -> F64 { start.nextafter(-F64.infinity()) }
 
 fn main() {
   bands: List<(F64, F64)> = [(-9.0, just_below(-1.0)), (-1.0, just_below(0.0)), (0.0, 9.0)]
