@@ -81,6 +81,9 @@ test "the search works for whole numbers of any type, up to the ends of its rang
   compare_with_scan<i128>([-(1 << 100), -1, 0, 1 << 64, 1 << 100], seed)
 }
 
+data Reading { day: Int, level: F64 }
+Reading is Ordered
+
 // No trait takes in every type of whole number and leaves these out.
 test "the search works for other plain values that have an order, even with a NaN inside" (
   seed: u64,
@@ -93,4 +96,8 @@ test "the search works for other plain values that have an order, even with a Na
     seed,
   )
   compare_with_scan([(nan, 0), (0.0, 1), (-0.0, 2), (0.0, 3), (infinity, 0)], seed)
+
+  fixed: List<[F64; 2]> = [[0.0, 1.0], [-0.0, 2.0], [1.0, nan], [nan, 1.0], [2.0, 0.0]]
+  compare_with_scan(fixed, seed)
+  compare_with_scan(fixed.map(pair => Reading { day: 1, level: pair[1] }), seed)
 }

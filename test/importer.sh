@@ -25,6 +25,13 @@ fn main() {
 
   sizes = Jagged<Size>.from_list([0, 5, 3])
   Console.print("{sizes.group_into_bands(sizes, [(0, 3), (4, 20)]).array}")
+
+  waits = Jagged<Duration>.from_list([90s, 5s])
+  Console.print("{waits.group_into_bands(waits, [(0s, 59s), (1m, 1h)]).array}")
+
+  versions = Jagged<(Int, Int)>.from_list([(2, 0), (1, 12)])
+  banded_versions = versions.group_into_bands(versions, [((1, 0), (1, 99)), ((2, 0), (2, 99))])
+  Console.print("{banded_versions.array}")
 }
 END
 
@@ -35,4 +42,6 @@ diff - ../printed <<'END'
 [[120, 500], [700]] [700, 120, 500]
 the item at path [2] has a key that's in more than one band
 [[0, 3], [5]]
+[[5s], [90s]]
+[[(1, 12)], [(2, 0)]]
 END
