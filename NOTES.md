@@ -11,14 +11,11 @@ None.
 5. A value that I spread reaches everything under the item in its position, and nothing else. Two arrays line up by position alone, from the outermost list down, and only their lists' sizes are checked. So a discount stays with its order if I combine first and sort afterward, and not if I sort first.
 6. Sorting, filtering and padding never move anything into another list, and lose only what I filtered out.
 7. A reduction counts each value once, for the item that holds it.
-8. Putting back what I grouped is never refused, and gives me my array.
-9. When I group, each item lands, whole, in exactly one group: the one that has its key, in the item's own list.
+8. When I group, each item lands, whole, in exactly one group of its own list: the one that has its key, or whose band its key lies in. So an item whose key lies in two bands is refused, and never given to the first.
+9. When I group into bands, every list gets exactly my bands, in my order.
 10. The groups' keys always match the grouped array, so the two combine.
-11. When I group into bands, every list gets exactly my bands, in my order.
-12. No item is in a band that its key lies outside.
-13. An item whose key lies in two bands is refused, and never given to the first.
-14. Building from an array's values and its offsets at every depth is never refused, and gives me my array.
-15. Offsets are accepted only if the new array reads back exactly those offsets and values.
+11. Putting back what I grouped is never refused, and gives me my array.
+12. Saving and loading undo each other. An array's values and its offsets at every depth are never refused, and give me my array, and any that are accepted read back exactly.
 
 ## Other rules that a user would notice
 - The "first" path is the first in reading order: a list comes before its contents, and those come before the next list. So `[0, 1]` is named before `[1]`, though `[1]` is shallower.
