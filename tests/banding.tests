@@ -63,6 +63,16 @@ test "a band with a NaN for an end keeps its place, and the grouping can be put 
   expect grouped.array.put_back(grouped) == flat([1, 2])
 }
 
+test "a key or an end that holds a NaN counts as one" {
+  band = ((0, 0.0), (2, 0.0))
+  with_nan = Jagged<(Int, F64)>.from_list([(1, 5.0), (1, nan)])
+  expect with_nan.group_into_bands(with_nan, [band]) fails UnwantedKey { path: [1] }
+
+  keys = Jagged<(Int, F64)>.from_list([(1, 5.0)])
+  expect keys.group_into_bands(keys, [((0, nan), (2, 0.0)), band]).array
+    == Jagged<(Int, F64)>.from_lists([[], [(1, 5.0)]])
+}
+
 test "an item that's in no band is refused" {
   expect banded([(0, 9), (13, 19)]) fails UnwantedKey { path: [0, 1] }
 }

@@ -1,6 +1,6 @@
 // What each call does with a closure: which items it's given, and where its failure goes.
 import ../jagged { Jagged, ListView, Order }
-import ./model { three_deep }
+import ./model { flat, three_deep }
 
 data Rejected { value: Int }
 
@@ -68,4 +68,34 @@ test "a reduction shows its closure each value once, and each list with none onc
   })
 
   expect seen == [[1, 2, 3, 4], [], [5], [6, 7]]
+}
+
+fn unsorted() -> Jagged<Int> { three_deep([[[3, 1], [], [2]], [], [[5, 4]]]) }
+
+// Adds what a closure was given to those that it has seen, and passes its answer on.
+fn noting<T: Owned, R: Owned>(edit seen: List<T>, take given: T, take answer: R) -> R {
+  seen.push(given)
+  answer
+}
+
+test "map, expand and filter_values show their closure each value once, in reading order" {
+  var mapped = List<Int>(), expanded = List<Int>(), filtered = List<Int>()
+  _ = unsorted().map(n => noting(edit mapped, n, n))
+  _ = unsorted().expand(n => noting(edit expanded, n, [n, n].list()))
+  _ = unsorted().filter_values(n => noting(edit filtered, n, n > 2))
+  expect [mapped, expanded, filtered].all(seen => seen == [3, 1, 2, 5, 4])
+}
+
+test "filter_lists and sort_lists_by show their closure each list once, in reading order" {
+  var filtered = List<List<Int>>(), sorted = List<List<Int>>()
+  _ = unsorted().filter_lists(2, list => noting(edit filtered, list.path(), list.is_empty()))
+  _ = unsorted()
+    .sort_lists_by(2, list => noting(edit sorted, list.path(), list.size()), :descending)
+  expect [filtered, sorted].all(seen => seen == [[0, 0], [0, 1], [0, 2], [2, 0]])
+}
+
+test "combine shows its closure each pair once, and never a value with nothing under it" {
+  var seen = List<(Int, Int)>()
+  _ = flat([7, 8, 9]).combine(unsorted(), (left, right) => noting(edit seen, (left, right), 0))
+  expect seen == [(7, 3), (7, 1), (7, 2), (9, 5), (9, 4)]
 }

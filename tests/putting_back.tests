@@ -38,6 +38,13 @@ test "what's put back has to match down to the grouped items" {
     and "{bad}" == "depth 2 can't be used: the array is too shallow"
 }
 
+test "a filtered group is refused, unless it's padded, which moves what's left to other rows" {
+  grouped = flat([10, 20, 30, 40]).group_by(flat([1, 2, 1, 2]))
+  filtered = grouped.array.filter_values(n => n != 10)
+  expect filtered.put_back(grouped) fails Mismatch { path: [0], left_size: 1, right_size: 2 }
+  expect filtered.pad_values(2, 0).put_back(grouped) == flat([30, 20, 0, 40])
+}
+
 test "two groupings at any depths are undone in reverse order" (seed: u64) {
   var rng = random.new(seed)
   for (tree, depth) in samples(seed) {

@@ -1,7 +1,7 @@
 import sim
 import tasks
 import ../jagged { BadDepth, Jagged }
-import ./model { Tree, samples, three_deep }
+import ./model { Tree, samples, three_deep, two_deep }
 
 fn uneven() -> Jagged<Int> { three_deep([[[1, 2, 3], [], [4]], [], [[5]]]) }
 
@@ -36,6 +36,18 @@ test "a negative size panics" (below_zero: u8) {
   }
 
   expect tasks.isolated(() => uneven().truncate(2, size)) fails tasks.StopReport {
+    reason: :panic,
+    ..,
+  }
+}
+
+// The size is a parameter so that the compiler can't see that it's out of range.
+fn truncated_to(size: Int) -> Jagged<Int> { two_deep([[100, 200], [300, 400]]).truncate(2, size) }
+
+test "a size above 2^56 panics" {
+  sim.allow_panics(1)
+  expect truncated_to(1 << 56) == two_deep([[100, 200], [300, 400]])
+  expect tasks.isolated(() => truncated_to((1 << 56) + 1)) fails tasks.StopReport {
     reason: :panic,
     ..,
   }

@@ -34,6 +34,17 @@ test "keys that hold a NaN go last and tie, whatever else they hold" {
   expect "{lists.sort_lists_by(1, list => list.values())}" == "[[3], [NaN], [0.5, NaN]]"
 }
 
+test "a NaN price takes a row out of its region, unless the key leaves the NaN out" {
+  rows = Jagged<(Int, F64)>.from_list([(0, 0.0 / 0.0), (1, 5.0), (0, 2.0)])
+  expect "{rows.sort_values()}" == "[(0, 2), (1, 5), (0, NaN)]"
+
+  by_region = rows.sort_values_by(((region, price)) => {
+    (region, price.is_nan(), if price.is_nan() { 0.0 } else { price })
+  })
+
+  expect "{by_region}" == "[(0, 2), (0, NaN), (1, 5)]"
+}
+
 test "a sorted list takes its contents along" {
   array = three_deep([[[9, 1], [], [5]], [], [[0]]])
   expect "{array.sort_lists_by(1, list => list.size())}" == "[[], [[0]], [[9, 1], [], [5]]]"

@@ -37,6 +37,15 @@ test "a flat list of wanted keys serves every list, even an empty one" {
   expect wanting(flat([6, 5])) == "[[[2], [1, 3]], [[], []], [[], [4]]] by [[6, 5], [6, 5], [6, 5]]"
 }
 
+test "group_by orders each list's groups by itself, where group_into orders them all alike" {
+  prices = two_deep([[100, 200], [300, 400]])
+  kinds = Jagged<Text>.from_lists([["book", "toy"], ["toy", "book"]])
+  grouped = prices.group_by(kinds)
+  expect grouped.array == three_deep([[[100], [200]], [[300], [400]]]) and grouped.keys == kinds
+  expect prices.group_into(kinds, Jagged<Text>.from_list(["book", "toy"])).array
+    == three_deep([[[100], [200]], [[400], [300]]])
+}
+
 test "a list of wanted keys serves the lists under its path" {
   keys = three_deep([[[0, 1], [1]], [[2]]])
   grouped = three_deep([[[1, 2], [3]], [[4]]]).group_into(keys, two_deep([[1, 0], [2]]))
