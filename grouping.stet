@@ -24,8 +24,9 @@ pub fn Jagged.group_by<T: Owned + Copy, K: Owned + Key + Copy>(
 ) -> Grouped<T, K> fails BadDepth | Mismatch {
   claim succeeds == @can_be_grouped_by(keys)
   claim if fails Mismatch(mismatch) { @shape.first_differs_at(keys.shape, mismatch) }
+  claim if succeeds { result.keys.repeats_nothing() }
   claim if succeeds {
-    result.has_groups_of(self, keys) and result.leads_back_to(self)
+    result.has_groups_of(self, keys, is_same_key) and result.leads_back_to(self)
   }
 
   claim if succeeds {
@@ -37,7 +38,8 @@ pub fn Jagged.group_by<T: Owned + Copy, K: Owned + Key + Copy>(
   check_depth(keys.depth(), 1, @depth())
   @check_match(keys)
   (group_keys, group_of) = groups_that_appear(keys)
-  @grouped_by_keys(proof_only(keys), group_keys, group_of)
+  proof members_belong(keys, group_keys, group_of, is_same_key)
+  @grouped(group_keys, group_of)
 }
 
 // Groups as group_by does, but gives every list exactly the wanted groups, in the wanted order,
@@ -66,8 +68,9 @@ pub fn Jagged.group_into<T: Owned + Copy, K: Owned + Key + Copy>(
   }
 
   claim if succeeds { wanted.repeats_nothing() and are_wanted(result.keys, wanted) }
+  claim if succeeds { result.keys.repeats_nothing() }
   claim if succeeds {
-    result.has_groups_of(self, keys) and result.leads_back_to(self)
+    result.has_groups_of(self, keys, is_same_key) and result.leads_back_to(self)
   }
 
   check_depth(keys.depth(), 1, @depth())
@@ -79,7 +82,8 @@ pub fn Jagged.group_into<T: Owned + Copy, K: Owned + Key + Copy>(
 
   served = keys.shape.items_by_ancestor(wanted.depth() - 1, keys.depth() - 1)
   (group_keys, group_of) = groups_that_are_wanted(keys, wanted, served)
-  @grouped_by_keys(proof_only(keys), group_keys, group_of)
+  proof members_belong(keys, group_keys, group_of, is_same_key)
+  @grouped(group_keys, group_of)
 }
 
 // Groups as group_by does, but gives every list one group for each band, in the order given. A band
@@ -97,7 +101,7 @@ pub fn Jagged.group_into_bands<T: Owned + Copy, K: Ordered + Plain>(
   claim if fails AmbiguousKey(bad) { is_first_in_several(keys, bands, bad.path) }
   claim if succeeds { are_the_bands(result.keys, keys, bands) }
   claim if succeeds {
-    has_items_by_band(result, self, keys) and result.leads_back_to(self)
+    result.has_groups_of(self, keys, lies_in) and result.leads_back_to(self)
   }
 
   // No item is lost, or counted twice.
@@ -110,11 +114,8 @@ pub fn Jagged.group_into_bands<T: Owned + Copy, K: Ordered + Plain>(
   check_depth(keys.depth(), 1, @depth())
   @check_match(keys)
   (group_keys, group_of) = groups_for_bands(keys, bands)
-  proof keys_have_one_band(keys, bands, group_keys, group_of)
-  spec given = group_of
-  grouped = @grouped(group_keys, group_of)
-  proof bands_hold_their_items(self, keys, bands, given, grouped)
-  grouped
+  proof members_belong(keys, group_keys, group_of, lies_in)
+  @grouped(group_keys, group_of)
 }
 
 // Undoes a grouping: each item goes back to where the one in its position came from, and the
@@ -139,23 +140,6 @@ pub fn Jagged.put_back<T: Owned + Copy, U: Owned, K: Owned>(
   check_depth(@depth(), depth, @depth())
   if @shape.first_mismatch(grouped.array.shape.down_to(depth)) is some(mismatch) { fail mismatch }
   @gathered(depth, grouped.places)
-}
-
-// Does what `grouped` does, where each item has been given the group whose key equals its own.
-fn Jagged.grouped_by_keys<T: Owned + Copy, K: Owned + Key>(
-  self,
-  keys: ProofOnly<Jagged<K>>,
-  take group_keys: Jagged<K>,
-  take group_of: List<Int>,
-) -> Grouped<T, K> {
-  proved require @can_be_grouped_by(keys) and is_assignment(keys, group_keys, group_of)
-  claim identical(result.keys, old group_keys)
-  claim result.has_groups_of(self, keys) and result.leads_back_to(self)
-
-  proof groups_are_in_range(keys, group_keys, group_of)
-  grouped = @grouped(group_keys, group_of)
-  proof groups_hold_their_items(self, keys, old group_of, grouped)
-  grouped
 }
 
 // Moves each item at the depth of the groups' keys into the group that has the given index.
@@ -207,12 +191,14 @@ spec fn Jagged.can_be_grouped_by<T: Owned, K: Owned>(self, keys: Jagged<K>) -> B
   1 <= keys.depth() <= @depth() and @shape.matches(keys.shape)
 }
 
-// Whether each list of the original has become groups with different keys, among which is the key
-// of each of its items, and each group has just that list's items with its key, whole and in order.
-spec fn Grouped.has_groups_of<T: Owned, K: Owned + Key>(
+// Whether each list of the original has become groups, each of its items belongs to one of those,
+// and each group has just that list's items that belong to it, whole and in order. `belongs` takes
+// an item's key and a group's, and is all that differs between grouping by keys and by bands.
+spec fn Grouped.has_groups_of<T: Owned, K: Owned, ItemKey: Owned>(
   self,
   original: Jagged<T>,
-  keys: Jagged<K>,
+  keys: Jagged<ItemKey>,
+  belongs: fn(ItemKey, K) -> Bool,
 ) -> Bool {
   require original.can_be_grouped_by(keys)
 
@@ -222,44 +208,18 @@ spec fn Grouped.has_groups_of<T: Owned, K: Owned + Key>(
   @array.depth() == original.depth() + 1
     and @keys.has_lists_of(keys)
     and every list in 0..keys.innermost_count() {
-      has_no_repeats(@keys.innermost(list))
-        and every key in keys.innermost(list) { @keys.innermost(list).has(key) }
+      (every key in keys.innermost(list) {
+        any group_key in @keys.innermost(list) { belongs(key, group_key) }
+      })
         and every group in groups.offsets[list]..groups.offsets[list + 1] {
           identical(
             @array.contents(depth, group),
             original.items_at(
               depth,
-              with_key(lists.items_of(list), keys.values, @keys.values[group]),
+              belonging(lists.items_of(list), keys.values, @keys.values[group], belongs),
             ),
           )
         }
-    }
-}
-
-// Whether each group has just those items of its own list whose keys lie in its band, whole and in
-// order.
-spec fn has_items_by_band<T: Owned, K: Ordered + Plain>(
-  grouped: Grouped<T, (K, K)>,
-  original: Jagged<T>,
-  keys: Jagged<K>,
-) -> Bool {
-  require original.can_be_grouped_by(keys)
-
-  depth = keys.depth()
-  lists = keys.shape.levels[depth - 1]
-  groups = grouped.keys.shape.levels[grouped.keys.depth() - 1]
-  grouped.array.depth() == original.depth() + 1
-    and grouped.keys.has_lists_of(keys)
-    and every list in 0..keys.innermost_count() {
-      every group in groups.offsets[list]..groups.offsets[list + 1] {
-        identical(
-          grouped.array.contents(depth, group),
-          original.items_at(
-            depth,
-            in_band(lists.items_of(list), keys.values, grouped.keys.values[group]),
-          ),
-        )
-      }
     }
 }
 
@@ -293,14 +253,14 @@ spec fn Jagged.is_gathered_from(self, source: Jagged<T>, depth: Int, indexes: Ja
     and identical(@items(indexes.depth()), source.items_at(depth, indexes.values))
 }
 
-spec fn with_key<K: Exact + Equal>(items: [Int], keys: [K], key: K) -> [Int] {
+// Those of some items whose keys belong to a group.
+spec fn belonging<K: Exact, G: Exact>(
+  items: [Int],
+  keys: [K],
+  group_key: G,
+  belongs: fn(K, G) -> Bool,
+) -> [Int] {
   claim every item in result { items.has(item) }
 
-  items.filter(item => 0 <= item < keys.size and keys[item] == key)
-}
-
-spec fn in_band<K: Ordered + Plain>(items: [Int], keys: [K], band: (K, K)) -> [Int] {
-  claim every item in result { items.has(item) }
-
-  items.filter(item => 0 <= item < keys.size and lies_in(keys[item], band))
+  items.filter(item => 0 <= item < keys.size and belongs(keys[item], group_key))
 }

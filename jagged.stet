@@ -16,7 +16,6 @@ part sizing
 part grouping
 part keys
 part trees
-part proofs/banded
 part proofs/groups
 part proofs/stability
 part proofs/wanted

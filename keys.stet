@@ -5,7 +5,7 @@ part of jagged
 // Returns the keys without their repeats in each list, and each key's index among those.
 fn groups_that_appear<K: Owned + Key + Copy>(keys: Jagged<K>) -> (Jagged<K>, List<Int>) {
   require keys.depth() >= 1
-  claim is_assignment(keys, result.0, result.1)
+  claim is_assignment(keys, result.0, result.1, is_same_key)
   claim every list in 0..keys.innermost_count() {
     result.0.innermost(list) == without_repeats(keys.innermost(list))
   }
@@ -69,7 +69,9 @@ fn groups_that_are_wanted<K: Owned + Key + Copy>(
   }
 
   claim if succeeds { wanted.repeats_nothing() and are_wanted(result.0, wanted) }
-  claim if succeeds { is_assignment(keys, result.0, result.1) }
+  claim if succeeds {
+    result.0.repeats_nothing() and is_assignment(keys, result.0, result.1, is_same_key)
+  }
 
   lists = keys.shape.levels[keys.depth() - 1]
   servers = wanted.shape.levels[wanted.depth() - 1]
@@ -159,7 +161,13 @@ fn groups_for_bands<K: Ordered + Plain>(
   require keys.depth() >= 1
   claim if fails UnwantedKey(bad) { is_first_in_no_band(keys, bands, bad.path) }
   claim if fails AmbiguousKey(bad) { is_first_in_several(keys, bands, bad.path) }
-  claim if succeeds { is_band_assignment(keys, bands, result.0, result.1) }
+  claim if succeeds { are_the_bands(result.0, keys, bands) }
+  claim if succeeds { is_assignment(keys, result.0, result.1, lies_in) }
+  claim if succeeds {
+    every key in keys.values {
+      not is_in_no_band(key, bands) and not is_in_several(key, bands)
+    }
+  }
 
   lists = keys.shape.levels[keys.depth() - 1]
   var group_keys = List<(K, K)>(), offsets: List<Int> = [0], group_of = List<Int>()
@@ -210,23 +218,43 @@ fn groups_for_bands<K: Ordered + Plain>(
   (keys.with_innermost(Level(offsets), group_keys), group_of)
 }
 
-// Whether each list's groups have different keys, and each item is given the one with its key.
-spec fn is_assignment<K: Owned + Key>(
+// Whether each item is given the only group in its own list that its key belongs to.
+spec fn is_assignment<K: Owned, G: Owned>(
   keys: Jagged<K>,
-  group_keys: Jagged<K>,
+  group_keys: Jagged<G>,
   group_of: [Int],
+  belongs: fn(K, G) -> Bool,
 ) -> Bool {
   if keys.depth() == 0 or not group_keys.has_lists_of(keys) { return false }
   lists = keys.shape.levels[keys.depth() - 1]
   groups = group_keys.shape.levels[keys.depth() - 1]
   group_of.size == keys.values.size and every list in 0..keys.innermost_count() {
-    has_no_repeats(group_keys.innermost(list))
-      and every item in lists.offsets[list]..lists.offsets[list + 1] {
-        groups.offsets[list] <= group_of[item] < groups.offsets[list + 1]
-          and group_keys.values[group_of[item]] == keys.values[item]
-      }
+    every item in lists.offsets[list]..lists.offsets[list + 1] {
+      belongs_only_to(
+        keys.values[item],
+        group_keys.innermost(list),
+        group_of[item] - groups.offsets[list],
+        belongs,
+      )
+    }
   }
 }
+
+// Whether a key belongs to the group at a position, and to none of the others.
+spec fn belongs_only_to<K: Exact, G: Exact>(
+  key: K,
+  group_keys: [G],
+  position: Int,
+  belongs: fn(K, G) -> Bool,
+) -> Bool {
+  0 <= position < group_keys.size
+    and belongs(key, group_keys[position])
+    and every other in 0..group_keys.size {
+      other == position or not belongs(key, group_keys[other])
+    }
+}
+
+spec fn is_same_key<K: Exact + Equal>(key: K, group_key: K) -> Bool { key == group_key }
 
 spec fn has_no_repeats<K: Exact + Equal>(keys: [K]) -> Bool {
   every later in 0..keys.size {
@@ -298,24 +326,6 @@ spec fn is_first_unwanted<K: Owned + Key>(keys: Jagged<K>, wanted: Jagged<K>, pa
         is_wanted(keys, wanted, other)
       }
     }
-}
-
-// Whether each list has the bands as its groups, and each item is given the only one that has its
-// key.
-spec fn is_band_assignment<K: Ordered + Plain>(
-  keys: Jagged<K>,
-  bands: [(K, K)],
-  group_keys: Jagged<(K, K)>,
-  group_of: [Int],
-) -> Bool {
-  if not are_the_bands(group_keys, keys, bands) { return false }
-  lists = keys.shape.levels[keys.depth() - 1]
-  groups = group_keys.shape.levels[keys.depth() - 1]
-  group_of.size == keys.values.size and every list in 0..keys.innermost_count() {
-    every item in lists.offsets[list]..lists.offsets[list + 1] {
-      is_only_in(keys.values[item], bands, group_of[item] - groups.offsets[list])
-    }
-  }
 }
 
 // Whether the groups' keys have a list for each list of keys, and each is the bands, in order.
