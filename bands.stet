@@ -1,7 +1,46 @@
-// Finds the band that a key lies in. A band is its lowest and its highest key, both included.
+// What it means for a key to lie in a band, and a search for the one that it lies in. A band is its
+// lowest and its highest key, both included.
 //
 // This file doesn't say `must only panic explicitly`, because an importer's release then rejects
 // its indexes as unproved. proofs/never_panics.stet rules out panics instead.
+
+// Nothing that is or holds a NaN, and so differs from itself, lies in a band or ends one.
+pub spec fn lies_in<K: Ordered + Plain>(key: K, band: (K, K)) -> Bool {
+  key == key and band == band and band.0 <= key and key <= band.1
+}
+
+pub spec fn is_in_no_band<K: Ordered + Plain>(key: K, bands: [(K, K)]) -> Bool {
+  every band in 0..bands.size { not lies_in(key, bands[band]) }
+}
+
+pub spec fn is_only_in<K: Ordered + Plain>(key: K, bands: [(K, K)], band: Int) -> Bool {
+  0 <= band < bands.size
+    and lies_in(key, bands[band])
+    and every other in 0..bands.size { other == band or not lies_in(key, bands[other]) }
+}
+
+pub spec fn is_in_several<K: Ordered + Plain>(key: K, bands: [(K, K)]) -> Bool {
+  any one in 0..bands.size {
+    any other in 0..bands.size {
+      one != other and lies_in(key, bands[one]) and lies_in(key, bands[other])
+    }
+  }
+}
+
+// Whether the key at an index is in no band, and each key before it is in one at least.
+pub spec fn is_first_in_no_band<K: Ordered + Plain>(keys: [K], bands: [(K, K)], at: Int) -> Bool {
+  0 <= at < keys.size
+    and is_in_no_band(keys[at], bands)
+    and every earlier in 0..at { not is_in_no_band(keys[earlier], bands) }
+}
+
+// Whether every key is in some band, and the one at an index is the first that's in several.
+pub spec fn is_first_in_several<K: Ordered + Plain>(keys: [K], bands: [(K, K)], at: Int) -> Bool {
+  0 <= at < keys.size
+    and is_in_several(keys[at], bands)
+    and every earlier in 0..at { not is_in_several(keys[earlier], bands) }
+    and every key in keys { not is_in_no_band(key, bands) }
+}
 
 // Which of the bands a key lies in. `only` has the band's position among those that were given.
 pub type Found = no_band | only(Int) | several
@@ -124,29 +163,6 @@ fn Leaders.joined_by<K: Ordered + Plain>(self, band: Int, bands: [(K, K)]) -> Le
 
 // Whether a value is a NaN, or holds one as `(1, NaN)` does. No other value differs from itself.
 fn has_nan<V: Equal>(value: V) -> Bool { value != value }
-
-// Nothing that is or holds a NaN, and so differs from itself, lies in a band or ends one.
-pub spec fn lies_in<K: Ordered + Plain>(key: K, band: (K, K)) -> Bool {
-  key == key and band == band and band.0 <= key and key <= band.1
-}
-
-pub spec fn is_in_no_band<K: Ordered + Plain>(key: K, bands: [(K, K)]) -> Bool {
-  every band in 0..bands.size { not lies_in(key, bands[band]) }
-}
-
-pub spec fn is_only_in<K: Ordered + Plain>(key: K, bands: [(K, K)], band: Int) -> Bool {
-  0 <= band < bands.size
-    and lies_in(key, bands[band])
-    and every other in 0..bands.size { other == band or not lies_in(key, bands[other]) }
-}
-
-pub spec fn is_in_several<K: Ordered + Plain>(key: K, bands: [(K, K)]) -> Bool {
-  any one in 0..bands.size {
-    any other in 0..bands.size {
-      one != other and lies_in(key, bands[one]) and lies_in(key, bands[other])
-    }
-  }
-}
 
 spec fn can_hold<K: Ordered + Plain>(band: (K, K)) -> Bool { band == band and band.0 <= band.1 }
 

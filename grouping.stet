@@ -1,4 +1,5 @@
-// Calls that put the items of each list into groups by their keys, and put them back.
+// Moves items into their groups, and puts them back. Which groups those are is chosen in
+// group_by.stet, group_into.stet or group_into_bands.stet.
 
 part of jagged
 
@@ -14,109 +15,6 @@ pub type Grouped<T: Owned, K: Owned> {
   claim @places.depth() == @keys.depth()
     and @places.values.size == @array.shape.count_at(@keys.depth() + 1)
     and every place in @places.values { 0 <= place < @places.values.size }
-
-// Within each list, puts the items that have equal keys into a new list, which makes the array one
-// level deeper. The keys' depth says which items those are. Groups come in the order in which their
-// keys first appear, and their items keep their order and all that's under them.
-pub fn Jagged.group_by<T: Owned + Copy, K: Owned + Key + Copy>(
-  self,
-  keys: Jagged<K>,
-) -> Grouped<T, K> fails BadDepth | Mismatch {
-  claim succeeds == @can_be_grouped_by(keys)
-  claim if fails Mismatch(mismatch) { @shape.first_differs_at(keys.shape, mismatch) }
-  claim if succeeds { result.keys.repeats_nothing() }
-  claim if succeeds {
-    result.has_groups_of(self, keys, is_same_key) and result.leads_back_to(self)
-  }
-
-  claim if succeeds {
-    every list in 0..keys.innermost_count() {
-      result.keys.innermost(list) == without_repeats(keys.innermost(list))
-    }
-  }
-
-  check_depth(keys.depth(), 1, @depth())
-  @check_match(keys)
-  (group_keys, group_of) = groups_that_appear(keys)
-  proof members_belong(keys, group_keys, group_of, is_same_key)
-  @grouped(group_keys, group_of)
-}
-
-// Groups as group_by does, but gives every list exactly the wanted groups, in the wanted order,
-// even if they're empty. Each innermost list of `wanted` serves all the lists at or under its path,
-// so a flat list serves them all.
-pub fn Jagged.group_into<T: Owned + Copy, K: Owned + Key + Copy>(
-  self,
-  keys: Jagged<K>,
-  wanted: Jagged<K>,
-) -> Grouped<T, K> fails BadDepth | Mismatch | RepeatedKey | UnwantedKey {
-  spec shapes_suit = @can_be_grouped_by(keys) and wanted.can_serve(keys)
-
-  claim (fails BadDepth or fails Mismatch) == not shapes_suit
-  claim if fails Mismatch(mismatch) {
-    if @shape.matches(keys.shape) {
-      wanted.depth() >= 1
-        and @shape.first_differs_at(wanted.shape.down_to(wanted.depth() - 1), mismatch)
-    } else {
-      @shape.first_differs_at(keys.shape, mismatch)
-    }
-  }
-
-  claim if fails RepeatedKey(bad) { wanted.first_repeats_at(bad.path) }
-  claim if fails UnwantedKey(bad) {
-    wanted.repeats_nothing() and is_first_unwanted(keys, wanted, bad.path)
-  }
-
-  claim if succeeds { wanted.repeats_nothing() and are_wanted(result.keys, wanted) }
-  claim if succeeds { result.keys.repeats_nothing() }
-  claim if succeeds {
-    result.has_groups_of(self, keys, is_same_key) and result.leads_back_to(self)
-  }
-
-  check_depth(keys.depth(), 1, @depth())
-  @check_match(keys)
-  check_depth(wanted.depth(), 1, keys.depth())
-  if @shape.first_mismatch(wanted.shape.down_to(wanted.depth() - 1)) is some(mismatch) {
-    fail mismatch
-  }
-
-  served = keys.shape.items_by_ancestor(wanted.depth() - 1, keys.depth() - 1)
-  (group_keys, group_of) = groups_that_are_wanted(keys, wanted, served)
-  proof members_belong(keys, group_keys, group_of, is_same_key)
-  @grouped(group_keys, group_of)
-}
-
-// Groups as group_by does, but gives every list one group for each band, in the order given. A band
-// is its lowest and its highest key, both included, and the groups' keys are the bands. Bands may
-// overlap, but each item's key has to lie in exactly one. K isn't asked to be a Number, since a
-// type of whole number that has a range isn't one.
-pub fn Jagged.group_into_bands<T: Owned + Copy, K: Ordered + Plain>(
-  self,
-  keys: Jagged<K>,
-  bands: [(K, K)],
-) -> Grouped<T, (K, K)> fails BadDepth | Mismatch | UnwantedKey | AmbiguousKey {
-  claim (fails BadDepth or fails Mismatch) == not @can_be_grouped_by(keys)
-  claim if fails Mismatch(mismatch) { @shape.first_differs_at(keys.shape, mismatch) }
-  claim if fails UnwantedKey(bad) { is_first_in_no_band(keys, bands, bad.path) }
-  claim if fails AmbiguousKey(bad) { is_first_in_several(keys, bands, bad.path) }
-  claim if succeeds { are_the_bands(result.keys, keys, bands) }
-  claim if succeeds {
-    result.has_groups_of(self, keys, lies_in) and result.leads_back_to(self)
-  }
-
-  // No item is lost, or counted twice.
-  claim if succeeds {
-    every key in keys.values {
-      not is_in_no_band(key, bands) and not is_in_several(key, bands)
-    }
-  }
-
-  check_depth(keys.depth(), 1, @depth())
-  @check_match(keys)
-  (group_keys, group_of) = groups_for_bands(keys, bands)
-  proof members_belong(keys, group_keys, group_of, lies_in)
-  @grouped(group_keys, group_of)
-}
 
 // Undoes a grouping: each item goes back to where the one in its position came from, and the
 // groups' level goes. This array has to match the grouped one down to the grouped items, and may

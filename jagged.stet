@@ -14,14 +14,20 @@ part filtering
 part sorting
 part sizing
 part grouping
-part keys
+part assignment
+part group_by
+part group_into
+part group_into_bands
 part trees
 part proofs/groups
 part proofs/stability
 part proofs/wanted
 part proofs/whole_lists
 
-import ./bands { BandFinder, is_in_no_band, is_in_several, is_only_in, lies_in }
+import ./bands {
+  BandFinder, is_first_in_no_band, is_first_in_several, is_in_no_band, is_in_several, is_only_in,
+  lies_in,
+}
 import ./level {
   Level, Span, are_offsets, has_sizes, is_first_bad_size, items_in_span, items_line_up,
 }
@@ -206,6 +212,11 @@ fn Jagged.picked<T: Owned + Copy>(self, depth: Int, holders: Level, picks: Picks
 pub spec fn Jagged.value_along(self, path: [Int]) -> T? {
   if path.size < @depth() { return none }
   @values[try @shape.follow(path, @depth())]
+}
+
+// The index of the value that a path leads to.
+spec fn Jagged.index_at(self, path: [Int]) -> Int? {
+  if path.size == @depth() { @shape.follow(path, path.size) } else { none }
 }
 
 // The values under an item. value_is_under_its_path shows that they're the right ones.

@@ -140,15 +140,9 @@ proof fn first_unwanted_by_paths<K: Owned + Key>(
 
   // An earlier path leads to an earlier index, which was served.
   prove every other: List<Int> {
-    if other.size == path.size
-        and keys.shape.follow(other, path.size) is some(earlier)
-        and earlier < item {
-      is_wanted(keys, wanted, other)
-    }
+    if keys.index_at(other) is some(earlier) and earlier < item { is_wanted(keys, wanted, other) }
   } by {
-    if keys.shape.follow(other, path.size) is some(index) {
-      served_is_wanted(keys, wanted, served, other, index)
-    }
+    if keys.index_at(other) is some(index) { served_is_wanted(keys, wanted, served, other, index) }
   }
 }
 
