@@ -27,6 +27,10 @@ pub spec fn is_in_several<K: Ordered + Plain>(key: K, bands: [(K, K)]) -> Bool {
   }
 }
 
+pub spec fn is_in_one_band<K: Ordered + Plain>(key: K, bands: [(K, K)]) -> Bool {
+  not is_in_no_band(key, bands) and not is_in_several(key, bands)
+}
+
 // Whether the key at an index is in no band, and each key before it is in one at least.
 pub spec fn is_first_in_no_band<K: Ordered + Plain>(keys: [K], bands: [(K, K)], at: Int) -> Bool {
   0 <= at < keys.size

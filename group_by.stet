@@ -24,62 +24,48 @@ pub fn Jagged.group_by<T: Owned + Copy, K: Owned + Key + Copy>(
 
   check_depth(keys.depth(), 1, @depth())
   @check_match(keys)
-  (group_keys, group_of) = groups_that_appear(keys)
-  proof members_belong(keys, group_keys, group_of, is_same_key)
-  @grouped(group_keys, group_of)
+  assignment = groups_that_appear(keys)
+  proof members_belong(keys, assignment, is_same_key)
+  @grouped(keys.depth(), assignment)
 }
 
-// Returns the keys without their repeats in each list, and each key's index among those.
-fn groups_that_appear<K: Owned + Key + Copy>(keys: Jagged<K>) -> (Jagged<K>, List<Int>) {
+// Gives each list a group for each of its keys, without their repeats.
+fn groups_that_appear<K: Owned + Key + Copy>(keys: Jagged<K>) -> Assignment<K> {
   require keys.depth() >= 1
-  claim is_assignment(keys, result.0, result.1, is_same_key)
+  claim result.covers(keys, keys.innermost_count(), is_same_key)
   claim every list in 0..keys.innermost_count() {
-    result.0.innermost(list) == without_repeats(keys.innermost(list))
+    result.keys_of(list) == without_repeats(keys.innermost(list))
   }
 
   lists = keys.shape.levels[keys.depth() - 1]
-  var group_keys = List<K>(), offsets: List<Int> = [0], group_of = List<Int>()
-  offsets.reserve(lists.list_count())
-  group_of.reserve(keys.values.size)
+  var assignment = Assignment<K>.new(lists)
 
   // The lists share one map, to save allocating. Clearing it costs no more than filling it did.
   var seen = Map<K, ()>()
   for list in 0..lists.list_count() {
-    invariant offsets.size == list + 1 and are_offsets(offsets) and offsets[list] == group_keys.size
-    invariant group_of.size == lists.offsets[list]
+    invariant assignment.covers(keys, list, is_same_key)
     invariant every done in 0..list {
-      group_keys[offsets[done]..offsets[done + 1]] == without_repeats(keys.innermost(done))
+      assignment.keys_of(done) == without_repeats(keys.innermost(done))
     }
 
-    invariant every done in 0..list {
-      every item in lists.offsets[done]..lists.offsets[done + 1] {
-        offsets[done] <= group_of[item] < offsets[done + 1]
-          and group_keys[group_of[item]] == keys.values[item]
-      }
-    }
-
-    spec keys_before = group_keys
-    spec groups_before = group_of
+    spec before = assignment
+    first_group = assignment.group_keys.size
     seen.clear()
     for at, key in items_of(lists, list, keys.values) {
       invariant seen.keys() == without_repeats(keys.innermost(list)[..at])
-      invariant group_keys == keys_before + seen.keys()
-      invariant group_of.size == lists.offsets[list] + at
-      invariant group_of[..groups_before.size] == groups_before
-      invariant every item in lists.offsets[list]..group_of.size {
-        offsets[list] <= group_of[item] < group_keys.size
-          and group_keys[group_of[item]] == keys.values[item]
-      }
+      invariant assignment.group_keys == before.group_keys + seen.keys()
+      invariant assignment.offsets == before.offsets
+      invariant assignment.is_partway(before, keys.innermost(list)[..at], seen.keys(), is_same_key)
 
-      group = offsets[list] + seen.position_or_insert(key, ())
-      if group == group_keys.size { group_keys.push(key) }
-      group_of.push(group)
+      group = first_group + seen.position_or_insert(key, ())
+      if group == assignment.group_keys.size { assignment.group_keys.push(key) }
+      assignment.group_of.push(group)
     }
 
-    offsets.push(group_keys.size)
+    assignment.offsets.push(assignment.group_keys.size)
   }
 
-  (keys.with_innermost(Level(offsets), group_keys), group_of)
+  assignment
 }
 
 // Each key where it first appears.

@@ -41,83 +41,101 @@ pub fn Jagged.group_into<T: Owned + Copy, K: Owned + Key + Copy>(
   }
 
   served = keys.shape.items_by_ancestor(wanted.depth() - 1, keys.depth() - 1)
-  (group_keys, group_of) = groups_that_are_wanted(keys, wanted, served)
-  proof members_belong(keys, group_keys, group_of, is_same_key)
-  @grouped(group_keys, group_of)
+  assignment = groups_that_are_wanted(keys, wanted, served)
+  proof members_belong(keys, assignment, is_same_key)
+  grouped = @grouped(keys.depth(), assignment)
+  proof wanted_by_paths(keys, wanted, served, grouped.keys)
+  grouped
 }
 
-// Returns the wanted keys for each list of keys, and each key's index among those. `served` shares
-// out the lists of keys among the lists of wanted keys.
+// Gives each list a group for each key that's wanted for it. `served` shares out the lists of keys
+// among the lists of wanted keys.
 fn groups_that_are_wanted<K: Owned + Key + Copy>(
   keys: Jagged<K>,
   wanted: Jagged<K>,
   served: Level,
-) -> (Jagged<K>, List<Int>) fails RepeatedKey | UnwantedKey {
+) -> Assignment<K> fails RepeatedKey | UnwantedKey {
   proved require follows_paths(served, keys, wanted)
   claim if fails RepeatedKey(bad) { wanted.first_repeats_at(bad.path) }
   claim if fails UnwantedKey(bad) {
     wanted.repeats_nothing() and is_first_unwanted(keys, wanted, bad.path)
   }
 
-  claim if succeeds { wanted.repeats_nothing() and are_wanted(result.0, wanted) }
   claim if succeeds {
-    result.0.repeats_nothing() and is_assignment(keys, result.0, result.1, is_same_key)
+    wanted.repeats_nothing() and result.serves(keys, keys.innermost_count(), wanted, served)
   }
 
-  lists = keys.shape.levels[keys.depth() - 1]
-  servers = wanted.shape.levels[wanted.depth() - 1]
-  var group_keys = List<K>(), offsets: List<Int> = [0], group_of = List<Int>()
-  offsets.reserve(lists.list_count())
-  group_of.reserve(keys.values.size)
+  var assignment = Assignment<K>.new(keys.shape.levels[keys.depth() - 1])
+  var positions = Map<K, ()>(), unwanted: Int? = none
 
-  var positions = Map<K, ()>()
-  for server in 0..servers.list_count() {
-    invariant every done in 0..server { has_no_repeats(wanted.innermost(done)) }
-    invariant is_served_up_to(served.offsets[server], wanted, served, group_keys, offsets)
-    invariant is_assigned_up_to(served.offsets[server], keys, group_keys, offsets, group_of)
+  // A repeat is refused at once, but an item only once every list has been checked for repeats.
+  for wanted_list in 0..served.list_count() {
+    invariant every done in 0..wanted_list { has_no_repeats(wanted.innermost(done)) }
+    invariant if unwanted is some(item) {
+      is_first_unserved(keys, wanted, served, item)
+    } else {
+      assignment.serves(keys, served.offsets[wanted_list], wanted, served)
+    }
 
-    index_wanted(wanted, server, edit positions)
-    for list in served.offsets[server]..served.offsets[server + 1] {
-      invariant is_served_up_to(list, wanted, served, group_keys, offsets)
-      invariant is_assigned_up_to(list, keys, group_keys, offsets, group_of)
-
-      prove served.holder_of(list) == server
-      spec groups_before = group_of
-      for item in lists.offsets[list]..lists.offsets[list + 1] {
-        invariant group_of.size == item and group_of[..groups_before.size] == groups_before
-        invariant every done in lists.offsets[list]..item {
-          0 <= group_of[done] - group_keys.size < wanted.innermost(server).size
-            and wanted.innermost(server)[group_of[done] - group_keys.size] == keys.values[done]
-        }
-
-        position = positions.position(keys.values[item]) else {
-          // A repeat is refused ahead of any item, even if it's in a later list.
-          for later in server + 1..servers.list_count() {
-            invariant every done in 0..later { has_no_repeats(wanted.innermost(done)) }
-
-            index_wanted(wanted, later, edit positions)
-          }
-
-          path = keys.shape.path_of(keys.depth(), item)
-          proof earlier_lists_are_wanted(
-            list, keys, wanted, served, group_keys, offsets, groups_before,
-          )
-          prove every done in lists.offsets[list]..=item { lists.holder_of(done) == list }
-          proof first_unwanted_by_paths(keys, wanted, served, path, item)
-          fail UnwantedKey { path }
-        }
-
-        group_of.push(group_keys.size + position)
-      }
-
-      group_keys.extend(items_of(servers, server, wanted.values))
-      offsets.push(group_keys.size)
+    index_wanted(wanted, wanted_list, edit positions)
+    if unwanted is none {
+      unwanted = assignment.serve(keys, wanted, served, wanted_list, positions)
     }
   }
 
-  groups = keys.with_innermost(Level(offsets), group_keys)
-  proof wanted_by_paths(keys, wanted, served, groups)
-  (groups, group_of)
+  if unwanted is some(item) {
+    path = keys.shape.path_of(keys.depth(), item)
+    proof first_unwanted_by_paths(keys, wanted, served, path, item)
+    fail UnwantedKey { path }
+  }
+
+  assignment
+}
+
+// Gives one list of wanted keys to each list that it serves. If it comes to an item whose key isn't
+// among them, it stops and returns that item's index.
+fn Assignment.serve<G: Owned + Key + Copy>(
+  edit self,
+  keys: Jagged<G>,
+  wanted: Jagged<G>,
+  served: Level,
+  wanted_list: Int,
+  positions: Map<G, ()>,
+) -> Int? {
+  proved require follows_paths(served, keys, wanted) and 0 <= wanted_list < served.list_count()
+  proved require @serves(keys, served.offsets[wanted_list], wanted, served)
+  proved require positions.keys() == wanted.innermost(wanted_list)
+  claim if result is some(item) {
+    is_first_unserved(keys, wanted, served, item)
+  } else {
+    @serves(keys, served.offsets[wanted_list + 1], wanted, served)
+  }
+
+  lists = keys.shape.levels[keys.depth() - 1]
+  wanted_keys = items_of(wanted.shape.levels[wanted.depth() - 1], wanted_list, wanted.values)
+  for list in served.offsets[wanted_list]..served.offsets[wanted_list + 1] {
+    invariant @serves(keys, list, wanted, served)
+
+    prove served.holder_of(list) == wanted_list
+    spec before = self
+    first_group = @group_keys.size
+    for at, key in items_of(lists, list, keys.values) {
+      invariant @is_partway(before, keys.innermost(list)[..at], wanted_keys, is_same_key)
+
+      position = positions.position(key) else {
+        proof earlier_lists_are_wanted(before, keys, list, wanted, served)
+        prove every done in lists.offsets[list]..=@group_of.size { lists.holder_of(done) == list }
+        return @group_of.size
+      }
+
+      @group_of.push(first_group + position)
+    }
+
+    @group_keys.extend(wanted_keys)
+    @offsets.push(@group_keys.size)
+  }
+
+  none
 }
 
 // Fills a map with just the keys of one innermost list, each at the position that it has there.

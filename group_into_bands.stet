@@ -32,24 +32,19 @@ pub fn Jagged.group_into_bands<T: Owned + Copy, K: Ordered + Plain>(
 
   // No item is lost, or counted twice.
   claim if succeeds {
-    every key in keys.values {
-      not is_in_no_band(key, bands) and not is_in_several(key, bands)
-    }
+    every key in keys.values { is_in_one_band(key, bands) }
   }
 
   check_depth(keys.depth(), 1, @depth())
   @check_match(keys)
-  (group_keys, group_of) = groups_for_bands(keys, bands)
-  proof members_belong(keys, group_keys, group_of, lies_in)
-  @grouped(group_keys, group_of)
+  assignment = groups_for_bands(keys, bands)
+  proof members_belong(keys, assignment, lies_in)
+  @grouped(keys.depth(), assignment)
 }
 
-// Returns the bands for each list of keys, and the index among those of the one that each key lies
-// in.
-fn groups_for_bands<K: Ordered + Plain>(
-  keys: Jagged<K>,
-  bands: [(K, K)],
-) -> (Jagged<(K, K)>, List<Int>) fails UnwantedKey | AmbiguousKey {
+// Gives each list a group for each band.
+fn groups_for_bands<K: Ordered + Plain>(keys: Jagged<K>, bands: [(K, K)]) -> Assignment<(K, K)>
+    fails UnwantedKey | AmbiguousKey {
   require keys.depth() >= 1
   claim if fails UnwantedKey(bad) {
     keys.index_at(bad.path) is some(item) and is_first_in_no_band(keys.values, bands, item)
@@ -59,63 +54,45 @@ fn groups_for_bands<K: Ordered + Plain>(
     keys.index_at(bad.path) is some(item) and is_first_in_several(keys.values, bands, item)
   }
 
+  claim if succeeds { result.covers(keys, keys.innermost_count(), lies_in) }
   claim if succeeds {
-    result.0.has_lists_of(keys)
-      and every list in 0..keys.innermost_count() { identical(result.0.innermost(list), bands) }
+    every list in 0..keys.innermost_count() { identical(result.keys_of(list), bands) }
   }
 
-  claim if succeeds { is_assignment(keys, result.0, result.1, lies_in) }
   claim if succeeds {
-    every key in keys.values {
-      not is_in_no_band(key, bands) and not is_in_several(key, bands)
-    }
+    every key in keys.values { is_in_one_band(key, bands) }
   }
-
-  lists = keys.shape.levels[keys.depth() - 1]
-  var group_keys = List<(K, K)>(), offsets: List<Int> = [0], group_of = List<Int>()
-  offsets.reserve(lists.list_count())
-  group_of.reserve(keys.values.size)
 
   finder = BandFinder.new(bands)
+  lists = keys.shape.levels[keys.depth() - 1]
+  var assignment = Assignment<(K, K)>.new(lists)
   for list in 0..lists.list_count() {
-    invariant offsets.size == list + 1 and are_offsets(offsets) and offsets[list] == group_keys.size
-    invariant group_of.size == lists.offsets[list]
-    invariant every done in 0..list {
-      identical(group_keys[offsets[done]..offsets[done + 1]], bands)
-    }
+    invariant assignment.covers(keys, list, lies_in)
+    invariant every done in 0..list { identical(assignment.keys_of(done), bands) }
+    invariant every done in 0..lists.offsets[list] { is_in_one_band(keys.values[done], bands) }
 
-    invariant every done in 0..list {
-      every item in lists.offsets[done]..lists.offsets[done + 1] {
-        is_only_in(keys.values[item], bands, group_of[item] - offsets[done])
-      }
-    }
-
-    invariant every done in 0..group_of.size { not is_in_several(keys.values[done], bands) }
-
-    spec groups_before = group_of
-    for item in lists.offsets[list]..lists.offsets[list + 1] {
-      invariant group_of.size == item and group_of[..groups_before.size] == groups_before
-      invariant every done in lists.offsets[list]..item {
-        is_only_in(keys.values[done], bands, group_of[done] - group_keys.size)
+    spec before = assignment
+    for at, key in items_of(lists, list, keys.values) {
+      invariant assignment.is_partway(before, keys.innermost(list)[..at], bands, lies_in)
+      invariant every done in 0..lists.offsets[list] + at {
+        is_in_one_band(keys.values[done], bands)
       }
 
-      invariant every done in 0..item { not is_in_several(keys.values[done], bands) }
-
-      :only(band) = finder.find(keys.values[item]) else {
+      :only(band) = finder.find(key) else {
         // A key that's in no band is refused ahead of one that's in several, even if it's later.
-        if keys.values.find_where(key => finder.find(key) is :no_band) is some(unwanted) {
+        if keys.values.find_where(other => finder.find(other) is :no_band) is some(unwanted) {
           fail UnwantedKey { path: keys.shape.path_of(keys.depth(), unwanted) }
         }
 
-        fail AmbiguousKey { path: keys.shape.path_of(keys.depth(), item) }
+        fail AmbiguousKey { path: keys.shape.path_of(keys.depth(), assignment.group_of.size) }
       }
 
-      group_of.push(group_keys.size + band)
+      assignment.group_of.push(assignment.group_keys.size + band)
     }
 
-    group_keys.extend(bands)
-    offsets.push(group_keys.size)
+    assignment.group_keys.extend(bands)
+    assignment.offsets.push(assignment.group_keys.size)
   }
 
-  (keys.with_innermost(Level(offsets), group_keys), group_of)
+  assignment
 }

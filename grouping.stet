@@ -40,24 +40,28 @@ pub fn Jagged.put_back<T: Owned + Copy, U: Owned, K: Owned>(
   @gathered(depth, grouped.places)
 }
 
-// Moves each item at the depth of the groups' keys into the group that has the given index.
+// Moves each item at a depth into the group that it's been assigned.
 fn Jagged.grouped<T: Owned + Copy, K: Owned>(
   self,
-  take group_keys: Jagged<K>,
-  take group_of: List<Int>,
+  depth: Int,
+  take assignment: Assignment<K>,
 ) -> Grouped<T, K> {
-  proved require 1 <= group_keys.depth() <= @depth()
-    and group_of.size == @shape.count_at(group_keys.depth())
-  proved require every group in group_of { 0 <= group < group_keys.values.size }
-  claim identical(result.keys, old group_keys)
-  claim result.has_members(self, old group_of) and result.leads_back_to(self)
+  proved require 1 <= depth <= @depth() and assignment.has_lists(@shape.count_at(depth - 1))
+  proved require assignment.group_of.size == @shape.count_at(depth)
+  proved require every group in assignment.group_of { 0 <= group < assignment.group_keys.size }
+  claim result.keys.depth() == depth
+    and result.keys.shape.levels[..depth - 1] == @shape.levels[..depth - 1]
+  claim result.keys.shape.levels[depth - 1].offsets == (old assignment).offsets
+  claim identical(result.keys.values, (old assignment).group_keys)
+  claim result.has_members(self, (old assignment).group_of) and result.leads_back_to(self)
 
-  depth = group_keys.depth()
-  Placement { groups, places, sources } = Placement(group_of, group_keys.values.size)
-  indexes = Jagged { shape: group_keys.shape.deepened(groups), values: sources }
+  Assignment { group_keys, offsets, group_of } = take assignment
+  keys = Jagged { shape: @shape.down_to(depth - 1).deepened(Level(offsets)), values: group_keys }
+  Placement { groups, places, sources } = Placement(group_of, keys.values.size)
+  indexes = Jagged { shape: keys.shape.deepened(groups), values: sources }
   Grouped {
     array: @gathered(depth, indexes),
-    keys: group_keys,
+    keys,
     places: Jagged { shape: @shape.down_to(depth), values: places },
   }
 }

@@ -24,10 +24,7 @@ part proofs/stability
 part proofs/wanted
 part proofs/whole_lists
 
-import ./bands {
-  BandFinder, is_first_in_no_band, is_first_in_several, is_in_no_band, is_in_several, is_only_in,
-  lies_in,
-}
+import ./bands { BandFinder, is_first_in_no_band, is_first_in_several, is_in_one_band, lies_in }
 import ./level {
   Level, Span, are_offsets, has_sizes, is_first_bad_size, items_in_span, items_line_up,
 }

@@ -6,51 +6,50 @@ part of jagged
 // This joins what a way of choosing groups claims to what `grouped` needs and claims.
 proof fn members_belong<K: Owned, G: Owned>(
   keys: Jagged<K>,
-  group_keys: Jagged<G>,
-  group_of: [Int],
+  assignment: Assignment<G>,
   belongs: fn(K, G) -> Bool,
 ) {
-  require is_assignment(keys, group_keys, group_of, belongs)
+  require keys.depth() >= 1, assignment.covers(keys, keys.innermost_count(), belongs)
 
   spec lists = keys.shape.levels[keys.depth() - 1]
-  spec groups = group_keys.shape.levels[keys.depth() - 1]
+  spec group_of = assignment.group_of
 
-  claim every group in group_of { 0 <= group < group_keys.values.size }
+  claim every group in group_of { 0 <= group < assignment.group_keys.size }
   claim every list in 0..keys.innermost_count() {
     every key in keys.innermost(list) {
-      any group_key in group_keys.innermost(list) { belongs(key, group_key) }
+      any group_key in assignment.keys_of(list) { belongs(key, group_key) }
     }
   }
 
   claim every list in 0..keys.innermost_count() {
-    every group in groups.offsets[list]..groups.offsets[list + 1] {
+    every group in assignment.offsets[list]..assignment.offsets[list + 1] {
       members(group_of, group, group_of.size)
-        == belonging(lists.items_of(list), keys.values, group_keys.values[group], belongs)
+        == belonging(lists.items_of(list), keys.values, assignment.group_keys[group], belongs)
     }
   } by {
-    members_of_group(keys, group_keys, group_of, belongs, list, group)
+    members_of_group(keys, assignment, belongs, list, group)
   }
 
-  prove every item, group in group_of { 0 <= group < group_keys.values.size } by {
+  prove every item, group in group_of { 0 <= group < assignment.group_keys.size } by {
     list = lists.holder_of(item)
     prove belongs_only_to(
       keys.values[item],
-      group_keys.innermost(list),
-      group - groups.offsets[list],
+      assignment.keys_of(list),
+      group - assignment.offsets[list],
       belongs,
     )
   }
 
   prove every list in 0..keys.innermost_count() {
     every at, key in keys.innermost(list) {
-      any group_key in group_keys.innermost(list) { belongs(key, group_key) }
+      any group_key in assignment.keys_of(list) { belongs(key, group_key) }
     }
   } by {
     item = lists.offsets[list] + at
     prove belongs_only_to(
       keys.values[item],
-      group_keys.innermost(list),
-      group_of[item] - groups.offsets[list],
+      assignment.keys_of(list),
+      group_of[item] - assignment.offsets[list],
       belongs,
     )
   }
@@ -59,34 +58,33 @@ proof fn members_belong<K: Owned, G: Owned>(
 // The items that are given a group are those in its list that belong to it.
 proof fn members_of_group<K: Owned, G: Owned>(
   keys: Jagged<K>,
-  group_keys: Jagged<G>,
-  group_of: [Int],
+  assignment: Assignment<G>,
   belongs: fn(K, G) -> Bool,
   list: Int,
   group: Int,
 ) {
-  require is_assignment(keys, group_keys, group_of, belongs), 0 <= list < keys.innermost_count()
+  require keys.depth() >= 1, assignment.covers(keys, keys.innermost_count(), belongs)
+  require 0 <= list < keys.innermost_count()
+  require assignment.offsets[list] <= group < assignment.offsets[list + 1]
 
   spec lists = keys.shape.levels[keys.depth() - 1]
-  spec groups = group_keys.shape.levels[keys.depth() - 1]
-
-  require groups.offsets[list] <= group < groups.offsets[list + 1]
+  spec group_of = assignment.group_of
 
   claim members(group_of, group, group_of.size)
-    == belonging(lists.items_of(list), keys.values, group_keys.values[group], belongs)
+    == belonging(lists.items_of(list), keys.values, assignment.group_keys[group], belongs)
 
   start = lists.offsets[list]
   end = lists.offsets[list + 1]
-  group_key = group_keys.values[group]
-  prove identical(group_keys.innermost(list)[group - groups.offsets[list]], group_key)
+  group_key = assignment.group_keys[group]
+  prove identical(assignment.keys_of(list)[group - assignment.offsets[list]], group_key)
   prove every item, given in group_of {
     (given == group) == (start <= item < end and belongs(keys.values[item], group_key))
   } by {
     holder = lists.holder_of(item)
     prove belongs_only_to(
       keys.values[item],
-      group_keys.innermost(holder),
-      given - groups.offsets[holder],
+      assignment.keys_of(holder),
+      given - assignment.offsets[holder],
       belongs,
     )
   }

@@ -8,45 +8,17 @@ spec fn follows_paths<K: Owned>(served: Level, keys: Jagged<K>, wanted: Jagged<K
   wanted.can_serve(keys) and keys.shape.is_by_ancestor(served, wanted.depth() - 1, keys.depth() - 1)
 }
 
-// Whether the first `count` lists have been given the wanted keys that serve them.
-spec fn is_served_up_to<K: Owned + Key>(
+// Whether just the first `count` lists are covered, each by the wanted keys that serve it.
+spec fn Assignment.serves<G: Owned + Key>(
+  self,
+  keys: Jagged<G>,
   count: Int,
-  wanted: Jagged<K>,
+  wanted: Jagged<G>,
   served: Level,
-  group_keys: [K],
-  offsets: [Int],
 ) -> Bool {
-  wanted.depth() >= 1
-    and served.list_count() == wanted.innermost_count()
-    and 0 <= count <= served.item_count()
-    and offsets.size == count + 1
-    and are_offsets(offsets)
-    and offsets[count] == group_keys.size
-    and every list in 0..count {
-      group_keys[offsets[list]..offsets[list + 1]] == wanted.innermost(served.holder_of(list))
-    }
-}
-
-// Whether each item in the first `count` lists has been given its list's group for its key.
-spec fn is_assigned_up_to<K: Owned + Key>(
-  count: Int,
-  keys: Jagged<K>,
-  group_keys: [K],
-  offsets: [Int],
-  group_of: [Int],
-) -> Bool {
-  if keys.depth() == 0 or not (0 <= count <= keys.innermost_count()) { return false }
-  lists = keys.shape.levels[keys.depth() - 1]
-  offsets.size == count + 1
-    and are_offsets(offsets)
-    and offsets[count] == group_keys.size
-    and group_of.size == lists.offsets[count]
-    and every list in 0..count {
-      every item in lists.offsets[list]..lists.offsets[list + 1] {
-        offsets[list] <= group_of[item] < offsets[list + 1]
-          and group_keys[group_of[item]] == keys.values[item]
-      }
-    }
+  follows_paths(served, keys, wanted)
+    and @covers(keys, count, is_same_key)
+    and every list in 0..count { @keys_of(list) == wanted.innermost(served.holder_of(list)) }
 }
 
 // Whether an item's key is among those that `served` gives to its list.
@@ -65,30 +37,37 @@ spec fn is_served<K: Owned + Key>(
       .has(keys.values[item])
 }
 
-proof fn earlier_lists_are_wanted<K: Owned + Key>(
-  count: Int,
+spec fn is_first_unserved<K: Owned + Key>(
   keys: Jagged<K>,
   wanted: Jagged<K>,
   served: Level,
-  group_keys: [K],
-  offsets: [Int],
-  group_of: [Int],
+  item: Int,
+) -> Bool {
+  0 <= item < keys.values.size
+    and not is_served(keys, wanted, served, item)
+    and every earlier in 0..item { is_served(keys, wanted, served, earlier) }
+}
+
+proof fn earlier_lists_are_wanted<K: Owned + Key>(
+  assignment: Assignment<K>,
+  keys: Jagged<K>,
+  count: Int,
+  wanted: Jagged<K>,
+  served: Level,
 ) {
-  require is_served_up_to(count, wanted, served, group_keys, offsets)
-  require is_assigned_up_to(count, keys, group_keys, offsets, group_of)
-  require served.item_count() == keys.innermost_count()
-  claim every item in 0..group_of.size { is_served(keys, wanted, served, item) }
+  require assignment.serves(keys, count, wanted, served)
+  claim every item in 0..assignment.group_of.size { is_served(keys, wanted, served, item) }
 
   // Each item's group is one of its list's wanted keys, and has the item's key.
-  prove every item in 0..group_of.size { is_served(keys, wanted, served, item) } by {
+  prove every item, group in assignment.group_of { is_served(keys, wanted, served, item) } by {
     list = keys.shape.levels[keys.depth() - 1].holder_of(item)
     prove list < count
-    prove wanted.innermost(served.holder_of(list))[group_of[item] - offsets[list]]
+    prove wanted.innermost(served.holder_of(list))[group - assignment.offsets[list]]
       == keys.values[item]
   }
 }
 
-proof fn server_is_on_path<K: Owned>(
+proof fn wanted_list_is_on_path<K: Owned>(
   keys: Jagged<K>,
   wanted: Jagged<K>,
   served: Level,
@@ -121,7 +100,7 @@ proof fn served_is_wanted<K: Owned + Key>(
   claim is_wanted(keys, wanted, path) == is_served(keys, wanted, served, item)
 
   list = keys.shape.levels[keys.depth() - 1].holder_of(item)
-  server_is_on_path(keys, wanted, served, path, list)
+  wanted_list_is_on_path(keys, wanted, served, path, list)
 }
 
 proof fn first_unwanted_by_paths<K: Owned + Key>(
@@ -132,8 +111,8 @@ proof fn first_unwanted_by_paths<K: Owned + Key>(
   item: Int,
 ) {
   require follows_paths(served, keys, wanted), path.size == keys.depth()
-  require keys.shape.follow(path, keys.depth()) == item, not is_served(keys, wanted, served, item)
-  require every earlier in 0..item { is_served(keys, wanted, served, earlier) }
+  require keys.shape.follow(path, keys.depth()) == item,
+    is_first_unserved(keys, wanted, served, item)
   claim is_first_unwanted(keys, wanted, path)
 
   served_is_wanted(keys, wanted, served, path, item)
@@ -152,12 +131,12 @@ proof fn wanted_by_paths<K: Owned + Key>(
   served: Level,
   groups: Jagged<K>,
 ) {
-  require follows_paths(served, keys, wanted), groups.has_lists_of(keys)
+  require follows_paths(served, keys, wanted), groups.has_lists_of(keys), wanted.repeats_nothing()
   require every list in 0..keys.innermost_count() {
     groups.innermost(list) == wanted.innermost(served.holder_of(list))
   }
 
-  claim are_wanted(groups, wanted)
+  claim are_wanted(groups, wanted) and groups.repeats_nothing()
 
   prove every path: List<Int> {
     if groups.innermost_along(path) is some(list) {
@@ -166,7 +145,7 @@ proof fn wanted_by_paths<K: Owned + Key>(
   } by {
     alike_paths(keys.shape, groups.shape, path, keys.depth() - 1)
     if keys.shape.follow(path, keys.depth() - 1) is some(index) {
-      server_is_on_path(keys, wanted, served, path, index)
+      wanted_list_is_on_path(keys, wanted, served, path, index)
     }
   }
 }
