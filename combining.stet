@@ -44,7 +44,7 @@ pub fn Jagged.combine<T: Owned, U: Owned, V: Owned, E>(
       @shape.follow(path, @depth()) == other.shape.follow(path, @depth())
     }
   } by {
-    matching_paths(@shape, other.shape, path, @depth())
+    alike_paths(@shape, other.shape, path, @depth())
   }
 
   values = List.filled_by(@values.size, index => pair(@values[index], other.values[index]))
@@ -88,7 +88,7 @@ fn spread<T: Owned, U: Owned, V: Owned, E>(
     }
   }
 
-  offsets = deep.shape.values_by_list(shallow.depth()).offsets
+  offsets = deep.shape.items_by_ancestor(shallow.depth(), deep.depth()).offsets
   var values = List<V>()
   values.reserve(deep.values.size)
   for list, spread_value in shallow.values {
@@ -122,9 +122,9 @@ fn spread<T: Owned, U: Owned, V: Owned, E>(
         and offsets[list] <= at < offsets[list + 1]
     }
   } by {
-    matching_paths(shallow.shape, deep.shape, path, shallow.depth())
+    alike_paths(shallow.shape, deep.shape, path, shallow.depth())
     if deep.shape.follow(path, deep.depth()) is some(value) {
-      value_is_under_its_path(deep.shape, path, value, shallow.depth())
+      ancestor_is_on_path(deep.shape, path, value, shallow.depth(), deep.depth())
     }
   }
 

@@ -31,9 +31,7 @@ import ./level {
 import ./picks { Picks }
 import ./placement { Placement, members }
 import ./refusals { check_depth }
-import ./shape {
-  Shape, ancestor_is_on_path, describe_a_shape, matching_paths, value_is_under_its_path,
-}
+import ./shape { Shape, alike_paths, ancestor_is_on_path, describe_a_shape }
 
 pub type AmbiguousKey = refusals.AmbiguousKey
 pub type BadCount = refusals.BadCount
@@ -159,7 +157,7 @@ pub fn Jagged.reduce<T: Owned, U: Owned, E>(
   }
 
   check_depth(depth, 0, @depth() - 1)
-  lists = @shape.values_by_list(depth)
+  lists = @shape.items_by_ancestor(depth, @depth())
   values = List.filled_by(lists.list_count(), list => summarize(items_of(lists, list, @values)))
   Jagged { shape: @shape.down_to(depth), values }
 }
@@ -216,10 +214,13 @@ spec fn Jagged.index_at(self, path: [Int]) -> Int? {
   if path.size == @depth() { @shape.follow(path, path.size) } else { none }
 }
 
-// The values under an item. value_is_under_its_path shows that they're the right ones.
+// The values under an item. ancestor_is_on_path shows that they're the right ones.
 pub spec fn Jagged.values_under(self, depth: Int, item: Int) -> [T]? {
   if not (0 <= depth <= @depth() and 0 <= item < @shape.count_at(depth)) { return none }
-  @values.slice(@shape.values_before(depth, item), @shape.values_before(depth, item + 1))
+  @values.slice(
+    @shape.items_before(depth, item, @depth()),
+    @shape.items_before(depth, item + 1, @depth()),
+  )
 }
 
 // Whether both arrays have lists at exactly the same paths. Only the number of values in an

@@ -23,20 +23,25 @@ pub spec fn Shape.size_at(self, path: [Int]) -> Int? {
   @levels[path.size].offsets[list + 1] - @levels[path.size].offsets[list]
 }
 
-// How many values come before an item. The index may be one past the last item at its depth.
-pub spec fn Shape.values_before(self, depth: Int, index: Int) -> Int {
-  require 0 <= depth <= @depth(), 0 <= index <= @count_at(depth)
-  decreases @depth() - depth
-  claim 0 <= result <= @value_count()
+// How many items at depth `below` come before an item. The index may be one past the last item at
+// its depth. At the shape's own depth, the items that this counts are the values.
+pub spec fn Shape.items_before(self, depth: Int, index: Int, below: Int) -> Int {
+  require 0 <= depth <= below <= @depth(), 0 <= index <= @count_at(depth)
+  decreases below - depth
+  claim 0 <= result <= @count_at(below)
 
-  if depth == @depth() { index } else { @values_before(depth + 1, @levels[depth].offsets[index]) }
+  if depth == below {
+    index
+  } else {
+    @items_before(depth + 1, @levels[depth].offsets[index], below)
+  }
 }
 
-// Whether the value with an index is one of those that values_before gives to an item.
-pub spec fn Shape.is_under(self, value: Int, depth: Int, item: Int) -> Bool {
-  0 <= depth <= @depth()
-    and 0 <= item < @count_at(depth)
-    and @values_before(depth, item) <= value < @values_before(depth, item + 1)
+// Whether an item at depth `below` is one of those that items_before gives to an item at a depth.
+pub spec fn Shape.is_under(self, item: Int, below: Int, ancestor: Int, depth: Int) -> Bool {
+  0 <= depth <= below <= @depth()
+    and 0 <= ancestor < @count_at(depth)
+    and @items_before(depth, ancestor, below) <= item < @items_before(depth, ancestor + 1, below)
 }
 
 // The items at depth `below` that are under some items at a depth, in the order of those.
@@ -58,19 +63,6 @@ pub spec fn Shape.is_by_ancestor(self, level: Level, depth: Int, below: Int) -> 
     and level.list_count() == @count_at(depth)
     and level.item_count() == @count_at(below)
     and every index, offset in level.offsets { offset == @items_before(depth, index, below) }
-}
-
-// How many items at depth `below` come before an item.
-pub spec fn Shape.items_before(self, depth: Int, index: Int, below: Int) -> Int {
-  require 0 <= depth <= below <= @depth(), 0 <= index <= @count_at(depth)
-  decreases below - depth
-  claim 0 <= result <= @count_at(below)
-
-  if depth == below {
-    index
-  } else {
-    @items_before(depth + 1, @levels[depth].offsets[index], below)
-  }
 }
 
 // Whether new offsets give a holder its own lists at a depth, and then just enough empty ones.
@@ -142,53 +134,6 @@ proof fn follows_trail(shape: Shape, path: [Int], trail: [Int], steps: Int) {
   claim shape.follow(path, steps) == trail[steps]
 }
 
-pub proof fn values_are_in_order(shape: Shape, depth: Int, earlier: Int, later: Int) {
-  require 0 <= depth <= shape.depth(), 0 <= earlier <= later <= shape.count_at(depth)
-  decreases shape.depth() - depth
-  claim shape.values_before(depth, earlier) <= shape.values_before(depth, later)
-
-  if depth < shape.depth() {
-    offsets = shape.levels[depth].offsets
-    values_are_in_order(shape, depth + 1, offsets[earlier], offsets[later])
-  }
-}
-
-// At each depth, a value is under the item that its path goes through, and under no other.
-pub proof fn value_is_under_its_path(shape: Shape, path: [Int], value: Int, depth: Int) {
-  require 0 <= depth <= shape.depth() <= path.size, shape.follow(path, shape.depth()) == value
-  decreases shape.depth() - depth
-  claim shape.follow(path, depth) is some(item) and shape.is_under(value, depth, item)
-  claim every item in 0..shape.count_at(depth) {
-    if shape.is_under(value, depth, item) { shape.follow(path, depth) == item }
-  }
-
-  if depth == shape.depth() { return }
-  value_is_under_its_path(shape, path, value, depth + 1)
-  if shape.follow(path, depth) is some(list) and shape.follow(path, depth + 1) is some(item) {
-    offsets = shape.levels[depth].offsets
-    values_are_in_order(shape, depth + 1, offsets[list], item)
-    values_are_in_order(shape, depth + 1, item + 1, offsets[list + 1])
-    prove every other in 0..shape.count_at(depth) {
-      if shape.is_under(value, depth, other) { other == list }
-    } by {
-      if other < list { values_are_in_order(shape, depth, other + 1, list) }
-      if other > list { values_are_in_order(shape, depth, list + 1, other) }
-    }
-  }
-}
-
-// A shape that's cut off at a depth has the items there as its values.
-proof fn items_are_values(shape: Shape, outer: Shape, depth: Int, index: Int) {
-  require outer.depth() <= shape.depth(), outer.levels == shape.levels[..outer.depth()]
-  require 0 <= depth <= outer.depth(), 0 <= index <= shape.count_at(depth)
-  decreases outer.depth() - depth
-  claim outer.values_before(depth, index) == shape.items_before(depth, index, outer.depth())
-
-  if depth < outer.depth() {
-    items_are_values(shape, outer, depth + 1, shape.levels[depth].offsets[index])
-  }
-}
-
 proof fn items_are_in_order(shape: Shape, depth: Int, earlier: Int, later: Int, below: Int) {
   require 0 <= depth <= below <= shape.depth(), 0 <= earlier <= later <= shape.count_at(depth)
   decreases below - depth
@@ -200,13 +145,14 @@ proof fn items_are_in_order(shape: Shape, depth: Int, earlier: Int, later: Int, 
   }
 }
 
-// An item is among those that items_before gives to the one that its path goes through.
+// At each depth, an item is under the one that its path goes through, and under no other.
 pub proof fn ancestor_is_on_path(shape: Shape, path: [Int], item: Int, depth: Int, below: Int) {
   require 0 <= depth <= below <= path.size, shape.follow(path, below) == item
   decreases below - depth
-  claim shape.follow(path, depth) is some(ancestor)
-    and shape.items_before(depth, ancestor, below) <= item
-    and item < shape.items_before(depth, ancestor + 1, below)
+  claim shape.follow(path, depth) is some(ancestor) and shape.is_under(item, below, ancestor, depth)
+  claim every other in 0..shape.count_at(depth) {
+    if shape.is_under(item, below, other, depth) { shape.follow(path, depth) == other }
+  }
 
   if depth == below { return }
   ancestor_is_on_path(shape, path, item, depth + 1, below)
@@ -214,12 +160,19 @@ pub proof fn ancestor_is_on_path(shape: Shape, path: [Int], item: Int, depth: In
     offsets = shape.levels[depth].offsets
     items_are_in_order(shape, depth + 1, offsets[list], inner, below)
     items_are_in_order(shape, depth + 1, inner + 1, offsets[list + 1], below)
+    prove every other in 0..shape.count_at(depth) {
+      if shape.is_under(item, below, other, depth) { other == list }
+    } by {
+      if other < list { items_are_in_order(shape, depth, other + 1, list, below) }
+      if other > list { items_are_in_order(shape, depth, list + 1, other, below) }
+    }
   }
 }
 
-// A path leads to the same item in two shapes that match, as far as both go.
-pub proof fn matching_paths(left: Shape, right: Shape, path: [Int], steps: Int) {
-  require left.matches(right), 0 <= steps <= path.size, steps <= min(left.depth(), right.depth())
+// A path leads to the same item in two shapes, as far down as their levels are the same.
+pub proof fn alike_paths(left: Shape, right: Shape, path: [Int], steps: Int) {
+  require 0 <= steps <= path.size, steps <= min(left.depth(), right.depth())
+  require every depth in 0..steps { left.levels[depth] == right.levels[depth] }
   claim left.follow(path, steps) == right.follow(path, steps)
 }
 

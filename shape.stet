@@ -159,15 +159,18 @@ pub fn Shape.path_of(self, depth: Int, index: Int) -> List<Int> {
 
 // Returns the values that are under an item.
 pub fn Shape.values_under(self, depth: Int, index: Int) -> Span {
+  spec start = @items_before(depth, index, @depth())
+  spec end = @items_before(depth, index + 1, @depth())
+
   require 0 <= depth <= @depth(), 0 <= index < @count_at(depth)
   claim result.is_within(@value_count())
-  claim result.end - result.start == @values_before(depth, index + 1) - @values_before(depth, index)
-  claim result.start == result.end or result.start == @values_before(depth, index)
+  claim result.end - result.start == end - start
+  claim result.start == result.end or result.start == start
 
   var span = Span.one(index)
   for below in depth..@depth() {
-    invariant @values_before(below, span.start) == @values_before(depth, index)
-    invariant @values_before(below, span.end) == @values_before(depth, index + 1)
+    invariant @items_before(below, span.start, @depth()) == start
+    invariant @items_before(below, span.end, @depth()) == end
 
     // Stopping here keeps empty lists from costing time at every level below them.
     if span.start == span.end { return Span { start: 0, end: 0 } }
@@ -263,37 +266,21 @@ pub fn Shape.first_mismatch(self, other: Shape) -> Mismatch? {
   }
 }
 
-// Returns the lists at a depth as they would be if each held the values under it directly.
-pub fn Shape.values_by_list(self, depth: Int) -> Level {
-  require 0 <= depth < @depth()
-  claim result.list_count() == @count_at(depth) and result.item_count() == @value_count()
-  claim every list, offset in result.offsets { offset == @values_before(depth, list) }
-
-  // Going up visits each offset once, where going down would visit each list at every level.
-  var level = @levels[@depth() - 1]
-  for above in reverse depth..@depth() - 1 { level = @levels[above].merged(level) }
-
-  level
-}
-
-// Returns a level with a list for each item at a depth, which holds the items under it at depth
-// `below`. If the depths are equal, each holds just that item.
+// Returns a level with a list for each list at a depth, which holds the items under it at depth
+// `below`. If the depths are equal, each holds just itself.
 pub fn Shape.items_by_ancestor(self, depth: Int, below: Int) -> Level {
-  require 0 <= depth <= below < @depth()
+  require 0 <= depth < @depth(), depth <= below <= @depth()
   claim @is_by_ancestor(result, depth, below)
 
   if depth == below {
     return Level(List.filled_by(@count_at(depth) + 1, index => index))
   }
 
-  outer = @down_to(below)
-  prove every index in 0..=@count_at(depth) {
-    outer.values_before(depth, index) == @items_before(depth, index, below)
-  } by {
-    items_are_values(self, outer, depth, index)
-  }
+  // Going up visits each offset once, where going down would visit each list at every level.
+  var level = @levels[below - 1]
+  for above in reverse depth..below - 1 { level = @levels[above].merged(level) }
 
-  outer.values_by_list(depth)
+  level
 }
 
 // Returns the shape that starts with `outer`, has lists of the given sizes below that, and gives

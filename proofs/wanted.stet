@@ -82,12 +82,6 @@ proof fn wanted_list_is_on_path<K: Owned>(
   ancestor_is_on_path(keys.shape, path, list, wanted.depth() - 1, keys.depth() - 1)
 }
 
-proof fn alike_paths(left: Shape, right: Shape, path: [Int], steps: Int) {
-  require 0 <= steps <= path.size, steps <= min(left.depth(), right.depth())
-  require every depth in 0..steps { left.levels[depth] == right.levels[depth] }
-  claim left.follow(path, steps) == right.follow(path, steps)
-}
-
 proof fn served_is_wanted<K: Owned + Key>(
   keys: Jagged<K>,
   wanted: Jagged<K>,
