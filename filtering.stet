@@ -75,7 +75,8 @@ fn Jagged.kept<T: Owned + Copy>(self, depth: Int, is_kept: [Bool]) -> Jagged<T> 
   for holder in 0..holders.list_count() {
     invariant offsets.size == holder + 1 and are_offsets(offsets) and offsets[holder] == picks.count
     invariant every done in 0..holder {
-      picks.indexes()[offsets[done]..offsets[done + 1]] == flagged(holders.items_of(done), is_kept)
+      picks.indexes()[offsets[done]..offsets[done + 1]]
+        == flagged(holders.indexes_of(done), is_kept)
     }
 
     spec before = picks.indexes()
@@ -98,7 +99,10 @@ spec fn Jagged.is_filtered_from(self, original: Jagged<T>, depth: Int, is_kept: 
   @is_alike_above(original, depth) and every holder in 0..original.shape.count_at(depth - 1) {
     identical(
       @contents(depth - 1, holder),
-      original.items_at(depth, flagged(original.shape.levels[depth - 1].items_of(holder), is_kept)),
+      original.items_at(
+        depth,
+        flagged(original.shape.levels[depth - 1].indexes_of(holder), is_kept),
+      ),
     )
   }
 }

@@ -118,7 +118,7 @@ spec fn Grouped.has_groups_of<T: Owned, K: Owned, ItemKey: Owned>(
             @array.contents(depth, group),
             original.items_at(
               depth,
-              belonging(lists.items_of(list), keys.values, @keys.values[group], belongs),
+              belonging(lists.indexes_of(list), keys.values, @keys.values[group], belongs),
             ),
           )
         }
@@ -155,14 +155,14 @@ spec fn Jagged.is_gathered_from(self, source: Jagged<T>, depth: Int, indexes: Ja
     and identical(@items(indexes.depth()), source.items_at(depth, indexes.values))
 }
 
-// Those of some items whose keys belong to a group.
+// Those of some indexes at which the key belongs to a group.
 spec fn belonging<K: Exact, G: Exact>(
-  items: [Int],
+  indexes: [Int],
   keys: [K],
   group_key: G,
   belongs: fn(K, G) -> Bool,
 ) -> [Int] {
-  claim every item in result { items.has(item) }
+  claim every index in result { indexes.has(index) }
 
-  items.filter(item => 0 <= item < keys.size and belongs(keys[item], group_key))
+  indexes.filter(index => 0 <= index < keys.size and belongs(keys[index], group_key))
 }

@@ -26,12 +26,12 @@ part proofs/whole_lists
 
 import ./bands { BandFinder, is_first_in_no_band, is_first_in_several, is_in_one_band, lies_in }
 import ./level {
-  Level, Span, are_offsets, has_sizes, is_first_bad_size, items_in_span, items_line_up,
+  Level, Span, are_offsets, has_sizes, indexes_line_up, indexes_of_span, is_first_bad_size,
 }
 import ./picks { Picks }
 import ./placement { Placement, members }
 import ./refusals { check_depth }
-import ./shape { Shape, alike_paths, ancestor_is_on_path, describe_a_shape }
+import ./shape { Shape, alike_paths, ancestor_is_on_path, are_well_formed }
 
 pub type AmbiguousKey = refusals.AmbiguousKey
 pub type BadCount = refusals.BadCount
@@ -80,7 +80,7 @@ pub fn Jagged.from_lists(take lists: List<List<T>>) -> Jagged<T> {
 // depth is the number of those lists, so with none there has to be exactly one value.
 pub fn Jagged.from_offsets(take values: List<T>, offsets: [List<Int>]) -> Jagged<T>
     fails BadOffsets {
-  claim succeeds == describe_a_shape(offsets, (old values).size)
+  claim succeeds == are_well_formed(offsets, (old values).size)
   claim if succeeds {
     result.depth() == offsets.size and identical(result.values, old values)
   }

@@ -1,6 +1,6 @@
 // One level of a jagged array: a row of lists, told apart by where each one's items start.
 
-part proofs/holding
+part proofs/indexes
 
 must only panic explicitly
 

@@ -18,7 +18,7 @@ pub fn Jagged.flatten<T: Owned + Copy>(self, depth: Int) -> Jagged<T> fails BadD
     every holder in 0..@shape.count_at(depth - 1) {
       identical(
         result.contents(depth - 1, holder),
-        @items_at(depth + 1, @shape.items_under(depth - 1, [holder], depth + 1)),
+        @items_at(depth + 1, @shape.indexes_under(depth - 1, [holder], depth + 1)),
       )
     }
   }
@@ -29,12 +29,12 @@ pub fn Jagged.flatten<T: Owned + Copy>(self, depth: Int) -> Jagged<T> fails BadD
   prove every holder in 0..@shape.count_at(depth - 1) {
     identical(
       array.contents(depth - 1, holder),
-      @items_at(depth + 1, @shape.items_under(depth - 1, [holder], depth + 1)),
+      @items_at(depth + 1, @shape.indexes_under(depth - 1, [holder], depth + 1)),
     )
   } by {
     holders = @shape.levels[depth - 1]
-    prove @shape.items_under(depth - 1, [holder], depth) == [] + holders.items_of(holder)
-    items_in_span(@shape.levels[depth], [], holders.offsets[holder], holders.offsets[holder + 1])
+    prove @shape.indexes_under(depth - 1, [holder], depth) == [] + holders.indexes_of(holder)
+    indexes_of_span(@shape.levels[depth], [], holders.offsets[holder], holders.offsets[holder + 1])
   }
 
   array

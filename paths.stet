@@ -44,15 +44,15 @@ pub spec fn Shape.is_under(self, item: Int, below: Int, ancestor: Int, depth: In
     and @items_before(depth, ancestor, below) <= item < @items_before(depth, ancestor + 1, below)
 }
 
-// The items at depth `below` that are under some items at a depth, in the order of those.
-pub spec fn Shape.items_under(self, depth: Int, items: [Int], below: Int) -> [Int] {
+// The indexes at depth `below` of all that's under some items at a depth, in the order of those.
+pub spec fn Shape.indexes_under(self, depth: Int, items: [Int], below: Int) -> [Int] {
   require 0 <= depth <= below <= @depth()
   decreases below
 
   if below == depth {
     items
   } else {
-    @levels[below - 1].items_in(@items_under(depth, items, below - 1))
+    @levels[below - 1].indexes_of_all(@indexes_under(depth, items, below - 1))
   }
 }
 

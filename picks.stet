@@ -1,6 +1,6 @@
 // A choice of items at one depth, which filtering and sorting carry down to the values.
 
-import ./level { Level, Span, are_offsets, has_sizes, items_in_span }
+import ./level { Level, Span, are_offsets, has_sizes, indexes_of_span }
 
 // Some of `available` items, in the order that they were picked. Neighbors share a span, so that a
 // run of them is copied at once.
@@ -56,7 +56,7 @@ pub fn Picks.of_lists(self, level: Level) -> (Level, Picks) {
   require @available == level.list_count()
   claim result.0.list_count() == @count and result.0.item_count() == result.1.count
   claim result.1.available == level.item_count()
-  claim result.1.indexes() == level.items_in(@indexes())
+  claim result.1.indexes() == level.indexes_of_all(@indexes())
   claim has_sizes(result.0.offsets, level, @indexes())
 
   var offsets: List<Int> = [0], contents = Picks(level.item_count())
@@ -64,7 +64,7 @@ pub fn Picks.of_lists(self, level: Level) -> (Level, Picks) {
   for at, lists in @spans {
     invariant offsets.size == 1 + @spans[..at].sum(span => span.end - span.start)
     invariant are_offsets(offsets) and offsets[offsets.size - 1] == contents.count
-    invariant contents.indexes() == level.items_in(indexes_in(@spans[..at]))
+    invariant contents.indexes() == level.indexes_of_all(indexes_in(@spans[..at]))
 
     spec done = indexes_in(@spans[..at])
     shift = contents.count - level.offsets[lists.start]
@@ -78,7 +78,7 @@ pub fn Picks.of_lists(self, level: Level) -> (Level, Picks) {
     }
 
     contents.add(level.contents(lists))
-    proof items_in_span(level, done, lists.start, lists.end)
+    proof indexes_of_span(level, done, lists.start, lists.end)
     prove indexes_in(@spans[..at + 1]) == done + range_list(lists.start, lists.end)
   }
 

@@ -28,7 +28,7 @@ pub fn Shape.scalar() -> Shape { Shape { levels: [] } }
 
 // Takes the offsets of each level, and checks them.
 pub fn Shape.from_offsets(offsets: [List<Int>], value_count: Size) -> Shape fails BadOffsets {
-  claim succeeds == describe_a_shape(offsets, value_count)
+  claim succeeds == are_well_formed(offsets, value_count)
   claim if succeeds {
     result.depth() == offsets.size and result.value_count() == value_count
   }
@@ -75,7 +75,7 @@ fn count_described(offsets: [List<Int>], at: Size, value_count: Size) -> Int {
 }
 
 // Whether there's one item at depth 0, and each other item is in exactly one list.
-pub spec fn describe_a_shape(offsets: [List<Int>], value_count: Int) -> Bool {
+pub spec fn are_well_formed(offsets: [List<Int>], value_count: Int) -> Bool {
   (if offsets.size == 0 { value_count == 1 } else { offsets[0].size == 2 })
     and every at in 0..offsets.size { is_sound(offsets, at, value_count) }
 }
@@ -316,12 +316,12 @@ pub fn Shape.picked(self, depth: Int, holders: Level, picks: Picks) -> (Shape, P
   claim result.0.depth() == @depth()
     and result.0.levels[..depth] == @levels[..depth - 1] + [holders]
   claim result.1.available == @value_count() and result.1.count == result.0.value_count()
-  claim result.1.indexes() == @items_under(depth, picks.indexes(), @depth())
+  claim result.1.indexes() == @indexes_under(depth, picks.indexes(), @depth())
   claim every below in depth..@depth() {
     has_sizes(
       result.0.levels[below].offsets,
       @levels[below],
-      @items_under(depth, picks.indexes(), below),
+      @indexes_under(depth, picks.indexes(), below),
     )
   }
 
@@ -331,7 +331,7 @@ pub fn Shape.picked(self, depth: Int, holders: Level, picks: Picks) -> (Shape, P
     invariant items.available == @count_at(below) and items.count == levels[below - 1].item_count()
 
     // At each depth, the picked items are exactly those under the ones that were picked first.
-    invariant items.indexes() == @items_under(depth, picks.indexes(), below)
+    invariant items.indexes() == @indexes_under(depth, picks.indexes(), below)
 
     (level, contents) = items.of_lists(@levels[below])
     levels.push(level)

@@ -84,7 +84,8 @@ pub fn Jagged.truncate<T: Owned + Copy>(self, depth: Int, size: Size) -> Jagged<
   for holder in 0..holders.list_count() {
     invariant offsets.size == holder + 1 and are_offsets(offsets) and offsets[holder] == picks.count
     invariant every done in 0..holder {
-      picks.indexes()[offsets[done]..offsets[done + 1]] == holders.items_of(done).first_items(size)
+      picks.indexes()[offsets[done]..offsets[done + 1]]
+        == holders.indexes_of(done).first_items(size)
     }
 
     start = holders.offsets[holder]

@@ -24,7 +24,7 @@ proof fn members_belong<K: Owned, G: Owned>(
   claim every list in 0..keys.innermost_count() {
     every group in assignment.offsets[list]..assignment.offsets[list + 1] {
       members(group_of, group, group_of.size)
-        == belonging(lists.items_of(list), keys.values, assignment.group_keys[group], belongs)
+        == belonging(lists.indexes_of(list), keys.values, assignment.group_keys[group], belongs)
     }
   } by {
     members_of_group(keys, assignment, belongs, list, group)
@@ -71,7 +71,7 @@ proof fn members_of_group<K: Owned, G: Owned>(
   spec group_of = assignment.group_of
 
   claim members(group_of, group, group_of.size)
-    == belonging(lists.items_of(list), keys.values, assignment.group_keys[group], belongs)
+    == belonging(lists.indexes_of(list), keys.values, assignment.group_keys[group], belongs)
 
   start = lists.offsets[list]
   end = lists.offsets[list + 1]

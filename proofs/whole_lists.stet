@@ -15,8 +15,8 @@ proof fn picked_items_are_whole<T: Owned>(
 
   require 0 <= depth <= at <= deepest, picked.depth() == deepest
   require every index in indexes { 0 <= index < source.shape.count_at(depth) }
-  require picked.values.size == source.shape.items_under(depth, indexes, deepest).size
-  require every place, index in source.shape.items_under(depth, indexes, deepest) {
+  require picked.values.size == source.shape.indexes_under(depth, indexes, deepest).size
+  require every place, index in source.shape.indexes_under(depth, indexes, deepest) {
     0 <= index < source.values.size and identical(picked.values[place], source.values[index])
   }
 
@@ -24,7 +24,7 @@ proof fn picked_items_are_whole<T: Owned>(
     has_sizes(
       picked.shape.levels[below].offsets,
       source.shape.levels[below],
-      source.shape.items_under(depth, indexes, below),
+      source.shape.indexes_under(depth, indexes, below),
     )
   }
 
@@ -32,12 +32,12 @@ proof fn picked_items_are_whole<T: Owned>(
 
   claim identical(
     picked.items(at),
-    source.items_at(at, source.shape.items_under(depth, indexes, at)),
+    source.items_at(at, source.shape.indexes_under(depth, indexes, at)),
   )
 
   if at < deepest {
     picked_items_are_whole(source, picked, depth, indexes, at + 1)
-    picked_lists_are_whole(source, picked, at, source.shape.items_under(depth, indexes, at))
+    picked_lists_are_whole(source, picked, at, source.shape.indexes_under(depth, indexes, at))
   }
 }
 
@@ -51,11 +51,11 @@ proof fn picked_lists_are_whole<T: Owned>(
   require has_sizes(picked.shape.levels[depth].offsets, source.shape.levels[depth], lists)
   require identical(
     picked.items(depth + 1),
-    source.items_at(depth + 1, source.shape.levels[depth].items_in(lists)),
+    source.items_at(depth + 1, source.shape.levels[depth].indexes_of_all(lists)),
   )
   claim identical(picked.items(depth), source.items_at(depth, lists))
 
-  items_line_up(picked.shape.levels[depth].offsets, source.shape.levels[depth], lists)
+  indexes_line_up(picked.shape.levels[depth].offsets, source.shape.levels[depth], lists)
 
   prove every at, list in lists {
     identical(picked.items(depth)[at], source.items(depth)[list])
