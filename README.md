@@ -242,7 +242,7 @@ These rules are proved for arrays of Int with Int keys, and for bands with keys 
 - **Refusals:** what a BadDepth or a BadOffsets says, which other counts `regroup` accepts, and what its Mismatch says. Also whether a refusal is a BadDepth or a Mismatch, as above, and how refusals print.
 - **Closures:** that each call passes on its closure's failure, that `sort_values_by` is still right if its key could fail or has effects, and that `reduce` calls its closure just once for each list.
 - **Building and reading:** what an array prints as, what `scalar` and a view's `is_empty()` return, and that `offsets` refuses a depth that has no lists.
-- **Other types:** texts and floats have a few tests, which include where a NaN sorts, and grouping by texts and tuples. test/float_keys.sh checks that `group_by` and `group_into` don't compile with floats. The search for a key's band is also tested with u64, i128, F32, whole numbers with ranges, Bools, Durations, tuples, fixed-size arrays and records, and test/importer.sh releases a program that groups F32s, grams, sizes, Durations and pairs into bands.
+- **Other types:** texts and floats have a few tests, which include where a NaN sorts, and grouping by texts and tuples. test/float_keys.sh checks that `group_by` and `group_into` don't compile with floats. The search for a key's band is also tested with u64, i128, F32, whole numbers with ranges, Bools, Durations, tuples, fixed-size arrays and records, and test/band_keys.sh releases a program that groups F32s, grams, sizes, Durations and pairs into bands.
 - **Time:** test/large.stet runs the main calls on 1.8 million values, on lists of 500,000 items and on an array of depth 300,000. It also groups one list of a million items, a million small lists and a mix, by keys that all differ and that all agree, and makes histograms of 2 million keys with 1,000 and 100,000 bands. It fails if a check takes 5 s of CPU time, where the slowest takes about 0.5 s. That catches a quadratic call, or a `map`, `reduce`, filter, sort or truncation of values that copies the levels above them. It wouldn't catch a call that's just a few times slower.
 
 The calls are also compared with a plain tree of lists, on random arrays of depths 0 to 5. Up to depth 3, those have lists of up to 70 items. test/readme.sh runs the programs on this page, and checks what they print.

@@ -2,13 +2,8 @@
 # A program that says `must not panic` has to pass a release. That proves the package's guards
 # afresh, and can reject code that meets the claims in proofs/never_panics.stet.
 set -eu
-package=$PWD
-folder=$(mktemp -d)
-trap 'rm -rf "$folder"' EXIT
+. test/support/importer.sh
 
-stet new "$folder/app" tool empty
-cd "$folder/app"
-stet add "$package" local/jagged
 cat > src/main.stet <<'END'
 must not panic
 

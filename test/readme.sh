@@ -1,13 +1,8 @@
 #!/bin/sh
 # Each program in README.md has to print just what the comments beside its prints say.
 set -eu
-package=$PWD
-folder=$(mktemp -d)
-trap 'rm -rf "$folder"' EXIT
+. test/support/importer.sh
 
-stet new "$folder/app" tool empty
-cd "$folder/app"
-stet add "$package" local/jagged
 awk '
   /^```$/ { program = "" }
   program { print > program }

@@ -1,14 +1,9 @@
 #!/bin/sh
-# A program that imports the package and groups into bands has to pass a release. That checks the
-# generic code again, by stricter rules than the package's own proofs meet.
+# A program that groups into bands has to pass a release, with each of these types of key. That
+# checks the generic code again, by stricter rules than the package's own proofs meet.
 set -eu
-package=$PWD
-folder=$(mktemp -d)
-trap 'rm -rf "$folder"' EXIT
+. test/support/importer.sh
 
-stet new "$folder/app" tool empty
-cd "$folder/app"
-stet add "$package" local/jagged
 cat > src/main.stet <<'END'
 import local/jagged { Jagged }
 
