@@ -1,6 +1,7 @@
 import random
 import ../jagged { AmbiguousKey, BadDepth, Jagged, Mismatch, UnwantedKey }
-import ./model { flat, samples, three_deep, two_deep }
+import ./arrays { flat, three_deep, two_deep }
+import ./drawing { random_keys, samples }
 
 const nan = 0.0 / 0.0
 
@@ -139,7 +140,7 @@ test "group_into_bands agrees with the model, and is undone by put_back" (seed: 
   for (tree, depth) in samples(seed) {
     array = tree.to_array(depth)
     for at in 1..=depth {
-      keys = tree.random_keys(edit rng, at)
+      keys = random_keys(tree, edit rng, at)
       key_array = keys.to_array(at)
       bands = random_bands(edit rng)
       paths = keys.paths(at)

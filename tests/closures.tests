@@ -1,6 +1,6 @@
 // What each call does with a closure: which items it's given, and where its failure goes.
 import ../jagged { Jagged, ListView, Order }
-import ./model { flat, three_deep }
+import ./arrays { flat, three_deep }
 
 data Rejected { value: Int }
 
@@ -54,7 +54,7 @@ test "a closure's failure reaches the caller of combine, whichever array is deep
 test "a key's failure is passed on from a list of any length" {
   size = each(1, 2, 20, 21, 300)
   order = each(Order.all)
-  array = Jagged.from_list(List.filled_by(size, n => n))
+  array = flat(List.filled_by(size, n => n))
   for bad in [0, size / 2, size - 1] {
     expect array.sort_values_by(n => accept(n, bad), order) fails Rejected(e) and e.value == bad
   }

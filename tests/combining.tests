@@ -1,16 +1,17 @@
 import random
 import ../jagged { BadDepth, Jagged, Mismatch }
-import ./model { samples, three_deep }
+import ./arrays { flat, three_deep, two_deep }
+import ./drawing { lookalike, samples }
 
 test "the same values in other lists don't match" {
-  left = Jagged<Int>.from_lists([[1], [2, 3], []])
-  right = Jagged<Int>.from_lists([[1], [2], [3]])
+  left = two_deep([[1], [2, 3], []])
+  right = two_deep([[1], [2], [3]])
   expect left.check_match(right) fails Mismatch { path: [1], left_size: 2, right_size: 1 }
 }
 
 test "outermost lists of different sizes differ at the empty path" {
-  left = Jagged<Int>.from_list([1])
-  right = Jagged<Int>.from_lists([[1], []])
+  left = flat([1])
+  right = two_deep([[1], []])
   expect left.check_match(right) fails Mismatch { path: [], left_size: 1, right_size: 2 }
 }
 
@@ -35,7 +36,7 @@ test "the first mismatch is the model's" (seed: u64) {
   var rng = random.new(seed)
   for (left, left_depth) in samples(seed) {
     for right_depth in 0..=5 {
-      right = left.lookalike(edit rng, right_depth, odds: 6)
+      right = lookalike(left, edit rng, right_depth, odds: 6)
       left_array = left.to_array(left_depth)
       right_array = right.to_array(right_depth)
       if left.first_mismatch(right) is some(expected) {
@@ -49,7 +50,7 @@ test "the first mismatch is the model's" (seed: u64) {
 
 test "an order with no parcels doesn't pass its discount on to the next" {
   prices = three_deep([[[100, 200], []], [], [[]], [[], [300]]])
-  discounts = Jagged<Int>.from_list([1, 2, 3, 4])
+  discounts = flat([1, 2, 3, 4])
   expect "{discounts.broadcast_to(prices)}" == "[[[1, 1], []], [], [[]], [[], [4]]]"
   expect "{prices.combine(discounts, (price, off) => price - off)}"
     == "[[[99, 199], []], [], [[]], [[], [296]]]"
@@ -57,18 +58,18 @@ test "an order with no parcels doesn't pass its discount on to the next" {
 
 test "broadcast_to never makes an array shallower" {
   prices = three_deep([[[100]]])
-  expect prices.broadcast_to(Jagged<Int>.from_list([1])) fails BadDepth { depth: 3, .. }
+  expect prices.broadcast_to(flat([1])) fails BadDepth { depth: 3, .. }
 }
 
 test "the array that's being spread is on the left of broadcast_to's mismatch" {
-  fees = Jagged<Int>.from_lists([[], [5]])
+  fees = two_deep([[], [5]])
   prices = three_deep([[], [[100], [], [200]]])
   expect fees.broadcast_to(prices) fails Mismatch { path: [1], left_size: 1, right_size: 3 }
 }
 
 test "a refused combination never calls its closure" {
-  left = Jagged<Int>.from_lists([[1], [2]])
-  right = Jagged<Int>.from_lists([[1], []])
+  left = two_deep([[1], [2]])
+  right = two_deep([[1], []])
   expect left.combine(right, (a, b) => if a == b { panic("called") } else { a }) fails Mismatch {
     path: [1],
     ..,
@@ -79,7 +80,7 @@ test "combine and broadcast_to agree with the model" (seed: u64) {
   var rng = random.new(seed)
   for (left, left_depth) in samples(seed) {
     for right_depth in 0..=5 {
-      right = left.lookalike(edit rng, right_depth, odds: 20)
+      right = lookalike(left, edit rng, right_depth, odds: 20)
       left_array = left.to_array(left_depth)
       right_array = right.to_array(right_depth)
       if left.first_mismatch(right) is some(expected) {
@@ -112,8 +113,8 @@ fn by_total(prices: Jagged<Int>) -> Jagged<Int> {
 }
 
 test "discounts go by position, so they have to be taken off before a sort" {
-  prices = Jagged<Int>.from_lists([[300], [100], [200]])
-  percent_off = Jagged<Int>.from_list([50, 0, 10])
+  prices = two_deep([[300], [100], [200]])
+  percent_off = flat([50, 0, 10])
   expect "{by_total(discounted(prices, percent_off))}" == "[[100], [150], [180]]"
   expect "{discounted(by_total(prices), percent_off)}" == "[[50], [200], [270]]"
 }

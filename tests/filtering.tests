@@ -1,6 +1,8 @@
 import random
 import ../jagged { BadDepth, Jagged, Mismatch }
-import ./model { Tree, samples, three_deep }
+import ./arrays { three_deep, two_deep }
+import ./drawing { lookalike, samples }
+import ./model { Tree }
 
 test "lists that are empty, or end up empty, keep their places" {
   array = three_deep([[[], [1, 2, 4], [3]], [], [[5], []]])
@@ -32,7 +34,7 @@ test "filter_lists drops whole lists, and leaves their holders" {
 }
 
 test "a mask has to match the array" {
-  array = Jagged<Int>.from_lists([[1, 2], [3]])
+  array = two_deep([[1, 2], [3]])
   expect "{array.select(Jagged.from_list([false, true]))}" == "[[3]]"
   expect "{array.select(Jagged.from_lists([[false, true], [false]]))}" == "[[2], []]"
   expect array.select(Jagged.from_lists([[true], [true, true]])) fails Mismatch {
@@ -65,7 +67,7 @@ test "a mask is refused where the model first finds it different" (seed: u64) {
   var rng = random.new(seed)
   for (tree, depth) in samples(seed) {
     for at in 1..=depth {
-      other = tree.lookalike(edit rng, at, odds: 6)
+      other = lookalike(tree, edit rng, at, odds: 6)
       mask = other.to_array(at).map(n => n % 2 == 0)
       if tree.first_mismatch(other) is some(expected) {
         expect tree.to_array(depth).select(mask) fails Mismatch(mismatch) and mismatch == expected

@@ -1,6 +1,7 @@
 import random
 import ../jagged { BadDepth, Jagged, Mismatch }
-import ./model { flat, samples, three_deep, two_deep }
+import ./arrays { flat, three_deep, two_deep }
+import ./drawing { lookalike, random_keys, samples }
 
 test "groups come in the order in which their keys first appear" {
   grouped = flat([10, 20, 30, 40, 50]).group_by(Jagged<Text>.from_list(["b", "a", "b", "c", "a"]))
@@ -47,7 +48,7 @@ test "group_by agrees with the model" (seed: u64) {
   var rng = random.new(seed)
   for (tree, depth) in samples(seed) {
     for at in 1..=depth {
-      keys = tree.random_keys(edit rng, at)
+      keys = random_keys(tree, edit rng, at)
       (groups, group_keys) = tree.grouped(keys, at)
       grouped = tree.to_array(depth).group_by(keys.to_array(at))
       expect grouped.array == groups.to_array(depth + 1)
@@ -62,7 +63,7 @@ test "keys are refused where the model first finds them different" (seed: u64) {
   for (tree, depth) in samples(seed) {
     array = tree.to_array(depth)
     for at in 1..=depth {
-      keys = tree.lookalike(edit rng, at, odds: 6)
+      keys = lookalike(tree, edit rng, at, odds: 6)
       if tree.first_mismatch(keys) is some(expected) {
         expect array.group_by(keys.to_array(at)) fails Mismatch(mismatch) and mismatch == expected
       } else {

@@ -1,5 +1,5 @@
 import ../jagged { Jagged }
-import ./model { samples }
+import ./drawing { samples }
 
 test "map can change the values' type, and keeps empty lists" {
   words = Jagged<Text>.from_lists([[], ["to", "be"], [], ["free"], []])

@@ -1,6 +1,5 @@
 // A slow, obvious version of the package, on a tree of ordinary lists. It's written from the spec,
 // and calls the real code only to build arrays.
-import random
 import ../jagged { Jagged, Mismatch }
 
 pub type Tree = value(Int) | list(List<Tree>)
@@ -62,32 +61,6 @@ pub fn Tree.to_array(self, depth: Int) -> Jagged<Int> {
   Jagged.from_offsets(items.map(item => item.number()), levels) catch e { panic("{e}") }
 }
 
-// A quarter of the lists are empty, and the values are few enough that they often tie.
-pub fn random_tree(edit rng: random.Rng, depth: Int) -> Tree {
-  if depth == 0 { return :value(rng.below(20)) }
-  :list(List.filled_by(rng.below(4), _ => random_tree(edit rng, depth - 1)))
-}
-
-// The lists at one depth have up to 70 items, which is well past where a sort changes its method.
-// The lists above those are short, but never empty.
-fn long_tree(edit rng: random.Rng, depth: Int, long_depth: Int) -> Tree {
-  if long_depth < 0 { return random_tree(edit rng, depth) }
-  size = if long_depth == 0 { rng.below(71) } else { 1 + rng.below(2) }
-  :list(List.filled_by(size, _ => long_tree(edit rng, depth - 1, long_depth - 1)))
-}
-
-// Returns a few trees of each depth from 0 to 5, each with its depth. Up to depth 3, there's also
-// one with long lists at each level.
-pub fn samples(seed: u64) -> List<(Tree, Int)> {
-  var rng = random.new(seed)
-  var trees = List.filled_by(18, number => (random_tree(edit rng, number % 6), number % 6))
-  for depth in 1..=3 {
-    for long_depth in 0..depth { trees.push((long_tree(edit rng, depth, long_depth), depth)) }
-  }
-
-  trees
-}
-
 // Replaces each item at a depth by what a function makes of it.
 pub fn Tree.changed_at(self, depth: Int, change: fn(Tree) -> Tree) -> Tree {
   if depth == 0 { return change(self) }
@@ -113,13 +86,6 @@ pub fn Tree.first_mismatch(self, other: Tree) -> Mismatch? {
   none
 }
 
-// Returns a tree of the given depth with new values. It follows this one's lists as far as they go,
-// except that about one in `odds` gets a random list in its place.
-pub fn Tree.lookalike(self, edit rng: random.Rng, depth: Int, odds: Int) -> Tree {
-  if depth == 0 or self is :value(_) or rng.below(odds) == 0 { return random_tree(edit rng, depth) }
-  :list(@items().map(item => item.lookalike(edit rng, depth - 1, odds)))
-}
-
 // Combines two trees that match. Once one reaches a value, that goes on down the other.
 pub fn Tree.combined(self, other: Tree, pair: fn(Int, Int) -> Int) -> Tree {
   var items = List<Tree>()
@@ -133,15 +99,6 @@ pub fn Tree.combined(self, other: Tree, pair: fn(Int, Int) -> Int) -> Tree {
   }
 
   :list(items)
-}
-
-pub fn flat(take values: List<Int>) -> Jagged<Int> { Jagged.from_list(values) }
-
-pub fn two_deep(take lists: List<List<Int>>) -> Jagged<Int> { Jagged.from_lists(lists) }
-
-// Returns an array of depth 3.
-pub fn three_deep(take lists: List<List<List<Int>>>) -> Jagged<Int> {
-  Jagged.from_lists(lists).expand(values => values)
 }
 
 // Groups the items at the keys' depth. Returns the grouped tree, and the groups' keys.
@@ -254,11 +211,4 @@ pub fn Tree.put_back(self, keys: Tree, group_keys: Tree, depth: Int) -> Tree {
   }
 
   :list(items)
-}
-
-// Returns a key for each item at a depth. Those in one tree are all alike, or few, or mostly
-// differ.
-pub fn Tree.random_keys(self, edit rng: random.Rng, depth: Int) -> Tree {
-  count = [1, 2, 4, 100][rng.below(4)]
-  @changed_at(depth, _ => :value(rng.below(count)))
 }

@@ -1,6 +1,8 @@
 import random
 import ../jagged { BadCount, BadDepth, Jagged, Mismatch }
-import ./model { Tree, samples, three_deep }
+import ./arrays { flat, three_deep, two_deep }
+import ./drawing { lookalike, samples }
+import ./model { Tree }
 
 fn orders() -> Jagged<Int> { three_deep([[[1, 2], [], [3]], [], [[4]]]) }
 
@@ -18,8 +20,9 @@ test "flattening and counting at each depth" {
 test "flatten agrees with the model" (seed: u64) {
   for (tree, depth) in samples(seed) {
     for at in 1..depth {
-      flat = tree.changed_at(at - 1, holder => :list(holder.items().flat_map(list => list.items())))
-      expect tree.to_array(depth).flatten(at) == flat.to_array(depth - 1)
+      flattened =
+        tree.changed_at(at - 1, holder => :list(holder.items().flat_map(list => list.items())))
+      expect tree.to_array(depth).flatten(at) == flattened.to_array(depth - 1)
     }
   }
 }
@@ -48,20 +51,20 @@ test "regrouping by a level's counts undoes flattening it" (seed: u64) {
 }
 
 test "the counts say which list an empty group belongs to" {
-  flat = Jagged<Int>.from_lists([[], []])
-  expect "{flat.regroup(Jagged.from_lists([[0], []]))}" == "[[[]], []]"
-  expect "{flat.regroup(Jagged.from_lists([[], [0]]))}" == "[[], [[]]]"
+  array = two_deep([[], []])
+  expect "{array.regroup(two_deep([[0], []]))}" == "[[[]], []]"
+  expect "{array.regroup(two_deep([[], [0]]))}" == "[[], [[]]]"
 }
 
 test "new counts can group values or whole lists" {
-  flat = Jagged<Int>.from_lists([[1, 2, 3], [], [4]])
-  expect "{flat.regroup(Jagged.from_list([1, 0, 2]))}" == "[[[1, 2, 3]], [], [[], [4]]]"
-  expect "{flat.regroup(Jagged.from_lists([[1, 2], [], [1]]))}" == "[[[1], [2, 3]], [], [[4]]]"
+  array = two_deep([[1, 2, 3], [], [4]])
+  expect "{array.regroup(flat([1, 0, 2]))}" == "[[[1, 2, 3]], [], [[], [4]]]"
+  expect "{array.regroup(two_deep([[1, 2], [], [1]]))}" == "[[[1], [2, 3]], [], [[4]]]"
 }
 
 test "counts with the right total are refused if a group would reach across two lists" {
-  flat = Jagged<Int>.from_lists([[1], [2, 3], [4]])
-  expect flat.regroup(Jagged.from_lists([[1], [1, 2], []])) fails Mismatch {
+  array = two_deep([[1], [2, 3], [4]])
+  expect array.regroup(two_deep([[1], [1, 2], []])) fails Mismatch {
     path: [1],
     left_size: 2,
     right_size: 3,
@@ -69,26 +72,26 @@ test "counts with the right total are refused if a group would reach across two 
 }
 
 test "counts that no lists could have are refused" {
-  flat = Jagged<Int>.from_list([1, 2])
+  array = flat([1, 2])
   huge = Int.max_value()
-  expect flat.regroup(Jagged.from_list([3, -1])) fails BadCount { path: [1], count: -1 }
-  expect flat.regroup(Jagged.from_list([huge, huge, 4])) fails BadCount { path: [1], .. }
-  expect flat.regroup(Jagged.from_list([huge])) fails Mismatch { path: [], left_size: 2, .. }
-  expect flat.regroup(Jagged.scalar(2)) fails BadDepth { depth: 0, lowest: 1, highest: 1 }
-  expect flat.regroup(Jagged.from_lists([[1], [1]])) fails BadDepth { depth: 2, .. }
+  expect array.regroup(flat([3, -1])) fails BadCount { path: [1], count: -1 }
+  expect array.regroup(flat([huge, huge, 4])) fails BadCount { path: [1], .. }
+  expect array.regroup(flat([huge])) fails Mismatch { path: [], left_size: 2, .. }
+  expect array.regroup(Jagged.scalar(2)) fails BadDepth { depth: 0, lowest: 1, highest: 1 }
+  expect array.regroup(two_deep([[1], [1]])) fails BadDepth { depth: 2, .. }
   expect "{BadCount { path: [1], count: -1 }}"
     == "no list can have the count at path [1], which is -1"
 }
 
 test "a bad count is named by its path, however deep it is" {
-  flat = three_deep([[], [[1], [], [2, 3]]])
+  array = three_deep([[], [[1], [], [2, 3]]])
   huge = Int.max_value()
-  expect flat.regroup(three_deep([[], [[1], [], [3, -1]]])) fails BadCount {
+  expect array.regroup(three_deep([[], [[1], [], [3, -1]]])) fails BadCount {
     path: [1, 2, 1],
     count: -1,
   }
 
-  expect flat.regroup(three_deep([[], [[huge], [], [0, 2]]])) fails BadCount {
+  expect array.regroup(three_deep([[], [[huge], [], [0, 2]]])) fails BadCount {
     path: [1, 2, 1],
     count: 2,
   }
@@ -110,18 +113,18 @@ test "the first negative count is the one that's refused" (seed: u64) {
 test "any counts are either followed exactly, or refused where they first don't fit" (seed: u64) {
   var rng = random.new(seed)
   for (tree, depth) in samples(seed) {
-    flat = tree.to_array(depth)
+    array = tree.to_array(depth)
     for at in 1..=depth {
-      counts = tree.lookalike(edit rng, at, odds: 20).changed_at(at, n => :value(n.number() % 3))
+      counts = lookalike(tree, edit rng, at, odds: 20).changed_at(at, n => :value(n.number() % 3))
 
       // This has the lists that an array would need, for the counts to fit it.
       needed =
         counts.changed_at(at - 1, list => :list(List.filled(list.values().sum(), Tree.value(0))))
       if tree.first_mismatch(needed) is some(expected) {
-        expect flat.regroup(counts.to_array(at)) fails Mismatch(mismatch) and mismatch == expected
+        expect array.regroup(counts.to_array(at)) fails Mismatch(mismatch) and mismatch == expected
       } else {
-        grouped = flat.regroup(counts.to_array(at))
-        expect grouped.flatten(at) == flat and grouped.counts(at) == counts.to_array(at)
+        grouped = array.regroup(counts.to_array(at))
+        expect grouped.flatten(at) == array and grouped.counts(at) == counts.to_array(at)
       }
     }
   }

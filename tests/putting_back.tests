@@ -1,6 +1,7 @@
 import random
 import ../jagged { BadDepth, Jagged, Mismatch }
-import ./model { flat, random_tree, samples, three_deep, two_deep }
+import ./arrays { flat, three_deep, two_deep }
+import ./drawing { lookalike, random_keys, random_tree, samples }
 
 test "each item goes back to where the one in its position came from" {
   grouped = flat([10, 20, 30, 40, 50]).group_by(Jagged<Text>.from_list(["b", "a", "b", "c", "a"]))
@@ -51,7 +52,7 @@ test "two groupings at any depths are undone in reverse order" (seed: u64) {
     if depth == 0 { continue }
     array = tree.to_array(depth)
     at = 1 + rng.below(depth)
-    first = array.group_by(tree.random_keys(edit rng, at).to_array(at))
+    first = array.group_by(random_keys(tree, edit rng, at).to_array(at))
     for then_at in 1..=depth + 1 {
       keys = if then_at > depth { first.array } else { first.array.counts(then_at) }
       second = first.array.group_by(keys.map(_ => rng.below(3)))
@@ -64,14 +65,14 @@ test "put_back agrees with the model, and refuses where it first finds a differe
   var rng = random.new(seed)
   for (tree, depth) in samples(seed) {
     for at in 1..=depth {
-      keys = tree.random_keys(edit rng, at)
+      keys = random_keys(tree, edit rng, at)
       (groups, group_keys) = tree.grouped(keys, at)
       grouped = tree.to_array(depth).group_by(keys.to_array(at))
 
       // Each item is replaced by a new one, which is from 0 to 2 levels deep.
       below = rng.below(3)
       outline = groups.changed_at(at + 1, _ => :value(0))
-      results = outline.lookalike(edit rng, at + 1, odds: 40)
+      results = lookalike(outline, edit rng, at + 1, odds: 40)
         .changed_at(at + 1, _ => random_tree(edit rng, below))
       array = results.to_array(at + 1 + below)
       if results.first_mismatch(outline) is some(expected) {

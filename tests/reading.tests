@@ -1,5 +1,6 @@
 import ../jagged { BadDepth, Jagged }
-import ./model { samples }
+import ./arrays { two_deep }
+import ./drawing { samples }
 
 test "an array prints as its nested lists would" (seed: u64) {
   for (tree, depth) in samples(seed) { expect "{tree.to_array(depth)}" == tree.printed() }
@@ -37,7 +38,7 @@ test "a view shows the list at its path" (seed: u64) {
 }
 
 test "a value isn't a list" {
-  array = Jagged<Int>.from_lists([[1]])
+  array = two_deep([[1]])
   expect array.list_at([0, 0]) is none
   expect array.lists(each(-1, 2)) fails BadDepth { lowest: 0, highest: 1, .. }
 }

@@ -1,5 +1,6 @@
 import ../jagged { BadDepth, Jagged }
-import ./model { samples, three_deep }
+import ./arrays { three_deep }
+import ./drawing { samples }
 
 fn weights() -> Jagged<Int> { three_deep([[[1, 2], [], [3]], [], [[4]]]) }
 

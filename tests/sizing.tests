@@ -1,7 +1,9 @@
 import sim
 import tasks
 import ../jagged { BadDepth, Jagged }
-import ./model { Tree, samples, three_deep, two_deep }
+import ./arrays { three_deep, two_deep }
+import ./drawing { samples }
+import ./model { Tree }
 
 fn uneven() -> Jagged<Int> { three_deep([[[1, 2, 3], [], [4]], [], [[5]]]) }
 

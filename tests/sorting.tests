@@ -1,5 +1,7 @@
 import ../jagged { BadDepth, Jagged, Order }
-import ./model { Tree, samples, three_deep }
+import ./arrays { three_deep }
+import ./drawing { samples }
+import ./model { Tree }
 
 test "values are sorted within their own lists, and empty lists keep their places" {
   array = three_deep([[[], [9, 3, 5], [2, 1]], [], [[0], []]])

@@ -1,6 +1,8 @@
 import random
 import ../jagged { BadDepth, Jagged, Mismatch, RepeatedKey, UnwantedKey }
-import ./model { Tree, flat, samples, three_deep, two_deep }
+import ./arrays { flat, three_deep, two_deep }
+import ./drawing { lookalike, random_keys, samples }
+import ./model { Tree }
 
 data Row { order: Int, shipment: Text, price: Int }
 
@@ -109,11 +111,11 @@ test "group_into agrees with the model, and is undone by put_back" (seed: u64) {
     if depth == 0 { continue }
     array = tree.to_array(depth)
     at = 1 + rng.below(depth)
-    keys = tree.random_keys(edit rng, at)
+    keys = random_keys(tree, edit rng, at)
     key_array = keys.to_array(at)
     for wanted_at in 1..=at {
       // About one list in 20 above the wanted ones doesn't match.
-      outline = keys.lookalike(edit rng, wanted_at - 1, odds: 20)
+      outline = lookalike(keys, edit rng, wanted_at - 1, odds: 20)
       mismatch = tree.first_mismatch(outline)
       holders = if mismatch is none { keys } else { outline }
       wanted = holders.changed_at(wanted_at - 1, list => wanted_for(list, edit rng))

@@ -1,6 +1,7 @@
-fn orders() -> Jagged<Int> {
-  Jagged<List<Int>>.from_lists([[[1, 2], []], [], [[3]]]).expand(parcels => parcels)
-}
+import ../jagged { BadDepth, BadOffsets, Jagged }
+import ./arrays { flat, three_deep, two_deep }
+
+fn orders() -> Jagged<Int> { three_deep([[[1, 2], []], [], [[3]]]) }
 
 test "nested lists become flat values and offsets" {
   array = orders()
@@ -13,14 +14,14 @@ test "nested lists become flat values and offsets" {
 }
 
 test "an array that's saved as its values and offsets is loaded as it was" {
-  array = Jagged<Int>.from_lists([[1, 2], [3]])
+  array = two_deep([[1, 2], [3]])
   expect array.offsets(0) == [0, 2] and array.offsets(1) == [0, 2, 3]
   expect Jagged.from_offsets(array.values, [[0, 2], [0, 2, 3]]) == array
 }
 
 test "an array with no values still has a depth" {
-  expect Jagged<Int>.from_lists([]).depth() == 2
-  expect Jagged<Int>.from_lists([]) != Jagged<Int>.from_list([])
+  expect two_deep([]).depth() == 2
+  expect two_deep([]) != flat([])
   expect Jagged<Int>.from_offsets([], [[0, 0], [0], [0], [0]]).depth() == 4
 }
 
@@ -30,8 +31,8 @@ fn over_three_values(offsets: [List<Int>]) -> Jagged<Int> {
 
 test "an array is as deep as it has lists of offsets" {
   expect Jagged<Int>.from_offsets([7], []) == Jagged.scalar(7)
-  expect over_three_values([[0, 3]]) == Jagged<Int>.from_list([1, 2, 3])
-  expect Jagged<Int>.from_offsets([], [[0, 2], [0, 0, 0]]) == Jagged<Int>.from_lists([[], []])
+  expect over_three_values([[0, 3]]) == flat([1, 2, 3])
+  expect Jagged<Int>.from_offsets([], [[0, 2], [0, 0, 0]]) == two_deep([[], []])
 
   empty = Jagged<Int>.from_offsets([], [[0, 0], [0], [0]])
   expect "{empty}" == "[]" and empty.depth() == 3
