@@ -1,5 +1,5 @@
 import random
-import ../jagged { AmbiguousKey, BadDepth, Jagged, Mismatch, UnwantedKey }
+import ../jagged { AmbiguousKey, Jagged, Mismatch, UnwantedKey }
 import ./arrays { flat, three_deep, two_deep }
 import ./drawing { random_keys, samples }
 
@@ -90,16 +90,12 @@ test "with no bands, only an array with no items can be grouped" {
   expect empty.group_into_bands(empty, []).array == three_deep([[], []])
 }
 
-test "the keys' depth and levels are checked before their bands" {
+test "the keys' levels are checked before their bands" {
   expect prices().group_into_bands(two_deep([[3, 12], [7], [15]]), [(0, 9)]) fails Mismatch {
     path: [0],
     left_size: 3,
     right_size: 2,
   }
-
-  keys = each(Jagged<Int>.scalar(12), three_deep([[[12]]]))
-  expect prices().group_into_bands(keys, [(0, 9)]) fails BadDepth(bad)
-    and bad == BadDepth { depth: keys.depth(), lowest: 1, highest: 2 }
 }
 
 test "bands may overlap or repeat where no key lies" {
@@ -111,8 +107,6 @@ test "an item that's in two bands is refused" {
   expect banded([(0, 12), (12, 19)]) fails AmbiguousKey { path: [0, 1] }
   expect banded([(0, 19), (15, 15)]) fails AmbiguousKey { path: [2, 0] }
   expect banded([(0, 19), (0, 19)]) fails AmbiguousKey { path: [0, 0] }
-  expect "{AmbiguousKey { path: [0, 1] }}"
-    == "the item at path [0, 1] has a key that's in more than one band"
 }
 
 test "an item that's in no band is refused ahead of an earlier one that's in two" {

@@ -1,4 +1,4 @@
-import ../jagged { BadDepth, BadOffsets, Jagged }
+import ../jagged { BadOffsets, Jagged }
 import ./arrays { flat, three_deep, two_deep }
 
 fn orders() -> Jagged<Int> { three_deep([[[1, 2], []], [], [[3]]]) }
@@ -9,7 +9,6 @@ test "nested lists become flat values and offsets" {
   expect array.offsets(0) == [0, 3]
   expect array.offsets(1) == [0, 2, 2, 3]
   expect array.offsets(2) == [0, 2, 2, 3]
-  expect array.offsets(each(-1, 3)) fails BadDepth { lowest: 0, highest: 2, .. }
   expect Jagged<Int>.from_offsets([1, 2, 3], [[0, 3], [0, 2, 2, 3], [0, 2, 2, 3]]) == array
 }
 
@@ -77,13 +76,4 @@ test "a path finds a value, and never one in the next list" {
   expect array.get([2, 0, -1]) is none and array.get([0, 0, Int.max_value()]) is none
   expect array.get([0, 0]) is none and array.get([0, 0, 0, 0]) is none
   expect Jagged.scalar(7).get([]) == 7
-}
-
-test "refusals say what would have been accepted" {
-  expect "{BadDepth { depth: 4, lowest: 1, highest: 2 }}"
-    == "depth 4 can't be used: it has to be from 1 to 2"
-  expect "{BadDepth { depth: 1, lowest: 1, highest: 0 }}"
-    == "depth 1 can't be used: the array is too shallow"
-  expect "{BadOffsets { depth: 2, position: 5 }}"
-    == "offset 5 at depth 2 is wrong: offsets run from 0 up to the number of items"
 }

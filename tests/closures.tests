@@ -1,6 +1,6 @@
 // What each call does with a closure: which items it's given, and where its failure goes.
-import ../jagged { Jagged, ListView, Order }
-import ./arrays { flat, three_deep }
+import ../jagged { Jagged, ListView, Mismatch, Order }
+import ./arrays { flat, three_deep, two_deep }
 
 data Rejected { value: Int }
 
@@ -24,6 +24,15 @@ test "a closure's failure on any one value reaches the caller" {
   expect parcels().expand(n => [accept(n, bad)].list()) fails e and e == expected
   expect parcels().filter_values(n => accept(n, bad) > 2) fails Rejected(e) and e == expected
   expect parcels().sort_values_by(n => accept(n, bad), order) fails Rejected(e) and e == expected
+}
+
+data NotANumber { word: Text }
+
+test "if a closure would fail on several values, the first one's failure reaches the caller" {
+  words = Jagged<Text>.from_lists([["1"], ["two", "three"]])
+  expect words.map(word => word.to_int() else fail NotANumber { word }) fails NotANumber {
+    word: "two",
+  }
 }
 
 test "a closure's failure on any one list reaches the caller" {
@@ -98,4 +107,13 @@ test "combine shows its closure each pair once, and never a value with nothing u
   var seen = List<(Int, Int)>()
   _ = flat([7, 8, 9]).combine(unsorted(), (left, right) => noting(edit seen, (left, right), 0))
   expect seen == [(7, 3), (7, 1), (7, 2), (9, 5), (9, 4)]
+}
+
+test "a refused combination never calls its closure" {
+  left = two_deep([[1], [2]])
+  right = two_deep([[1], []])
+  expect left.combine(right, (a, b) => if a == b { panic("called") } else { a }) fails Mismatch {
+    path: [1],
+    ..,
+  }
 }

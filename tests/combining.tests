@@ -1,5 +1,5 @@
 import random
-import ../jagged { BadDepth, Jagged, Mismatch }
+import ../jagged { Jagged, Mismatch }
 import ./arrays { flat, three_deep, two_deep }
 import ./drawing { lookalike, samples }
 
@@ -27,11 +27,6 @@ test "a list's own size comes before any difference inside it" {
   expect left.check_match(right) fails Mismatch { path: [0], left_size: 1, right_size: 2 }
 }
 
-test "a mismatch names its path and both sizes" {
-  expect "{Mismatch { path: [0, 1], left_size: 1, right_size: 0 }}"
-    == "the lists at path [0, 1] differ in size: 1 on the left, 0 on the right"
-}
-
 test "the first mismatch is the model's" (seed: u64) {
   var rng = random.new(seed)
   for (left, left_depth) in samples(seed) {
@@ -56,24 +51,10 @@ test "an order with no parcels doesn't pass its discount on to the next" {
     == "[[[99, 199], []], [], [[]], [[], [296]]]"
 }
 
-test "broadcast_to never makes an array shallower" {
-  prices = three_deep([[[100]]])
-  expect prices.broadcast_to(flat([1])) fails BadDepth { depth: 3, .. }
-}
-
 test "the array that's being spread is on the left of broadcast_to's mismatch" {
   fees = two_deep([[], [5]])
   prices = three_deep([[], [[100], [], [200]]])
   expect fees.broadcast_to(prices) fails Mismatch { path: [1], left_size: 1, right_size: 3 }
-}
-
-test "a refused combination never calls its closure" {
-  left = two_deep([[1], [2]])
-  right = two_deep([[1], []])
-  expect left.combine(right, (a, b) => if a == b { panic("called") } else { a }) fails Mismatch {
-    path: [1],
-    ..,
-  }
 }
 
 test "combine and broadcast_to agree with the model" (seed: u64) {

@@ -8,6 +8,14 @@ fn chain(depth: Int) -> Jagged<Int> {
   array
 }
 
+// Returns an array that has two items in each list, and -1 for each value. So it doesn't match a
+// chain, and its values are bad counts, repeated keys, and keys that a chain doesn't want.
+fn misfit(depth: Int) -> Jagged<Int> {
+  var array = Jagged.scalar(-1)
+  for _ in 0..depth { array = array.expand(n => [n, n].list()) }
+  array
+}
+
 // Returns what a call should be refused with, if it works only from `lowest` to `highest`.
 fn outside(depth: Int, lowest: Int, highest: Int) -> BadDepth? {
   if lowest <= depth <= highest { none } else { BadDepth { depth, lowest, highest } }
@@ -38,30 +46,37 @@ test "a call that's given a depth accepts exactly those that it can work at" {
   expect refusal(() => array.truncate(depth, 2)) == outside(depth, 1, deepest)
 }
 
-test "a call that's given an array names the depth that doesn't suit" {
+test "a call that's given an array names the depth that doesn't suit, whatever else is wrong" {
   deepest = each(0..=4)
   depth = each(0..=4)
   array = chain(deepest)
-  other = chain(depth)
-  mask = other.map(_ => true)
+  other = each(chain(depth), misfit(depth))
 
   if outside(depth, 1, deepest) is some(expected) {
     expect array.regroup(other) fails BadDepth(bad) and bad == expected
-    expect array.select(mask) fails BadDepth(bad) and bad == expected
+    expect array.select(other.map(_ => true)) fails BadDepth(bad) and bad == expected
     expect array.group_by(other) fails BadDepth(bad) and bad == expected
     expect array.group_into(other, chain(1)) fails BadDepth(bad) and bad == expected
+    expect array.group_into_bands(other, [(0, 9)]) fails BadDepth(bad) and bad == expected
     if deepest > 0 {
       expect chain(4).group_into(array, other) fails BadDepth(bad) and bad == expected
     }
-  } else {
-    expect array.regroup(other) succeeds and array.select(mask) succeeds
-    expect array.group_by(other) succeeds and chain(4).group_into(array, other) succeeds
   }
 
   if outside(depth, 0, deepest) is some(expected) {
     expect other.broadcast_to(array) fails BadDepth(bad) and bad == expected
-  } else {
-    expect other.broadcast_to(array) succeeds
+  }
+}
+
+test "a call that's given an array accepts each depth that suits" {
+  deepest = each(0..=4)
+  array = chain(deepest)
+  for depth in 0..=deepest { expect chain(depth).broadcast_to(array) succeeds }
+  for depth in 1..=deepest {
+    other = chain(depth)
+    expect array.regroup(other) succeeds and array.select(other.map(_ => true)) succeeds
+    expect array.group_by(other) succeeds and chain(4).group_into(array, other) succeeds
+    expect array.group_into_bands(other, [(0, 9)]) succeeds
   }
 }
 
@@ -80,7 +95,8 @@ test "put_back refuses just the arrays that don't reach the grouped items" {
 
   if depth <= key_depth {
     too_shallow = BadDepth { depth, lowest: key_depth + 1, highest: depth }
-    expect chain(depth).put_back(grouped) fails BadDepth(bad) and bad == too_shallow
+    expect each(chain(depth), misfit(depth)).put_back(grouped) fails BadDepth(bad)
+      and bad == too_shallow
   } else {
     expect chain(depth).put_back(grouped) == chain(depth - 1)
   }

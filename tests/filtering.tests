@@ -1,5 +1,5 @@
 import random
-import ../jagged { BadDepth, Jagged, Mismatch }
+import ../jagged { Jagged, Mismatch }
 import ./arrays { three_deep, two_deep }
 import ./drawing { lookalike, samples }
 import ./model { Tree }
@@ -7,10 +7,6 @@ import ./model { Tree }
 test "lists that are empty, or end up empty, keep their places" {
   array = three_deep([[[], [1, 2, 4], [3]], [], [[5], []]])
   expect "{array.filter_values(n => n % 2 == 0)}" == "[[[], [2, 4], []], [], [[], []]]"
-}
-
-test "a lone value has no list to be dropped from" {
-  expect Jagged.scalar(1).filter_values(_ => false) fails BadDepth { depth: 0, .. }
 }
 
 test "filter_values agrees with the model" (seed: u64, divisor: u8) {
@@ -30,7 +26,6 @@ test "filter_lists drops whole lists, and leaves their holders" {
   expect "{array.filter_lists(2, list => not list.is_empty())}" == "[[[1, 2]], [], [], [[3]]]"
   expect "{array.filter_lists(1, list => list.size() == 1)}" == "[[[]], [[3]]]"
   expect "{array.filter_lists(2, list => list.path().last() == 0)}" == "[[[]], [[]], [], [[3]]]"
-  expect array.filter_lists(each(0, 3), _ => true) fails BadDepth { lowest: 1, highest: 2, .. }
 }
 
 test "a mask has to match the array" {
@@ -42,9 +37,6 @@ test "a mask has to match the array" {
     left_size: 2,
     right_size: 1,
   }
-
-  expect array.select(Jagged.scalar(true)) fails BadDepth { depth: 0, .. }
-  expect array.select(array.expand(_ => [true].list())) fails BadDepth { depth: 3, .. }
 }
 
 fn is_wanted(item: Tree) -> Bool { item.values().sum() % 3 != 1 }

@@ -1,5 +1,5 @@
 import random
-import ../jagged { BadDepth, Jagged, Mismatch }
+import ../jagged { Jagged, Mismatch }
 import ./arrays { flat, three_deep, two_deep }
 import ./drawing { lookalike, random_keys, samples }
 
@@ -39,9 +39,6 @@ test "keys have to match the array" {
     left_size: 0,
     right_size: 1,
   }
-
-  expect array.group_by(Jagged.scalar(5)) fails BadDepth { depth: 0, lowest: 1, highest: 2 }
-  expect array.group_by(three_deep([[[5]]])) fails BadDepth { depth: 3, lowest: 1, highest: 2 }
 }
 
 test "group_by agrees with the model" (seed: u64) {

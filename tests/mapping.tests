@@ -12,12 +12,3 @@ test "map agrees with the model" (seed: u64) {
     expect tree.to_array(depth).map(n => 3 * n) == tripled.to_array(depth)
   }
 }
-
-data NotANumber { word: Text }
-
-test "a closure's own failure reaches the caller" {
-  words = Jagged<Text>.from_lists([["1"], ["two", "three"]])
-  expect words.map(word => word.to_int() else fail NotANumber { word }) fails NotANumber {
-    word: "two",
-  }
-}

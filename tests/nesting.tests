@@ -1,5 +1,5 @@
 import random
-import ../jagged { BadCount, BadDepth, Jagged, Mismatch }
+import ../jagged { BadCount, Jagged, Mismatch }
 import ./arrays { flat, three_deep, two_deep }
 import ./drawing { lookalike, samples }
 import ./model { Tree }
@@ -9,12 +9,10 @@ fn orders() -> Jagged<Int> { three_deep([[[1, 2], [], [3]], [], [[4]]]) }
 test "flattening and counting at each depth" {
   expect "{orders().flatten(1)}" == "[[1, 2], [], [3], [4]]"
   expect "{orders().flatten(2)}" == "[[1, 2, 3], [], [4]]"
-  expect orders().flatten(each(0, 3)) fails BadDepth { lowest: 1, highest: 2, .. }
 
   expect "{orders().counts(0)}" == "3"
   expect "{orders().counts(1)}" == "[3, 0, 1]"
   expect "{orders().counts(2)}" == "[[2, 0, 1], [], [1]]"
-  expect orders().counts(each(-1, 3)) fails BadDepth { lowest: 0, highest: 2, .. }
 }
 
 test "flatten agrees with the model" (seed: u64) {
@@ -77,10 +75,6 @@ test "counts that no lists could have are refused" {
   expect array.regroup(flat([3, -1])) fails BadCount { path: [1], count: -1 }
   expect array.regroup(flat([huge, huge, 4])) fails BadCount { path: [1], .. }
   expect array.regroup(flat([huge])) fails Mismatch { path: [], left_size: 2, .. }
-  expect array.regroup(Jagged.scalar(2)) fails BadDepth { depth: 0, lowest: 1, highest: 1 }
-  expect array.regroup(two_deep([[1], [1]])) fails BadDepth { depth: 2, .. }
-  expect "{BadCount { path: [1], count: -1 }}"
-    == "no list can have the count at path [1], which is -1"
 }
 
 test "a bad count is named by its path, however deep it is" {

@@ -1,5 +1,5 @@
 import random
-import ../jagged { BadDepth, Jagged, Mismatch }
+import ../jagged { Jagged, Mismatch }
 import ./arrays { flat, three_deep, two_deep }
 import ./drawing { lookalike, random_keys, random_tree, samples }
 
@@ -34,9 +34,6 @@ test "what's put back has to match down to the grouped items" {
     left_size: 1,
     right_size: 2,
   }
-
-  expect two_deep([[4, 2], [], [4]]).put_back(grouped) fails BadDepth(bad)
-    and "{bad}" == "depth 2 can't be used: the array is too shallow"
 }
 
 test "a filtered group is refused, unless it's padded, which moves what's left to other rows" {

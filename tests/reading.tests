@@ -1,4 +1,4 @@
-import ../jagged { BadDepth, Jagged }
+import ../jagged { Jagged }
 import ./arrays { two_deep }
 import ./drawing { samples }
 
@@ -40,7 +40,6 @@ test "a view shows the list at its path" (seed: u64) {
 test "a value isn't a list" {
   array = two_deep([[1]])
   expect array.list_at([0, 0]) is none
-  expect array.lists(each(-1, 2)) fails BadDepth { lowest: 0, highest: 1, .. }
 }
 
 test "from_list and from_lists hold just what they were given" (lists: List<List<Int>>) {

@@ -1,4 +1,4 @@
-import ../jagged { BadDepth, Jagged }
+import ../jagged { Jagged }
 import ./arrays { three_deep }
 import ./drawing { samples }
 
@@ -8,11 +8,6 @@ test "totals at each depth" {
   expect "{weights().reduce(2, values => values.sum())}" == "[[3, 0, 3], [], [4]]"
   expect "{weights().reduce(1, values => values.sum())}" == "[6, 0, 4]"
   expect weights().reduce(0, values => values.sum()) == Jagged.scalar(10)
-  expect weights().reduce(each(-1, 3), values => values.sum()) fails BadDepth {
-    lowest: 0,
-    highest: 2,
-    ..,
-  }
 }
 
 test "a list with no values has no maximum, and keeps its place" {

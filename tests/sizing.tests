@@ -1,6 +1,6 @@
 import sim
 import tasks
-import ../jagged { BadDepth, Jagged }
+import ../jagged { Jagged }
 import ./arrays { three_deep, two_deep }
 import ./drawing { samples }
 import ./model { Tree }
@@ -16,12 +16,6 @@ test "padding never shortens a list" {
 test "truncating and padding at each depth makes an array rectangular" {
   block = uneven().truncate(2, 2).pad_lists(2, 2).truncate(3, 2).pad_values(2, 0)
   expect "{block}" == "[[[1, 2], [0, 0]], [[0, 0], [0, 0]], [[5, 0], [0, 0]]]"
-}
-
-test "a depth with nothing to pad or truncate is refused" {
-  expect Jagged.scalar(1).pad_values(2, 0) fails BadDepth { depth: 0, .. }
-  expect uneven().pad_lists(each(0, 3), 2) fails BadDepth { lowest: 1, highest: 2, .. }
-  expect uneven().truncate(each(0, 4), 2) fails BadDepth { lowest: 1, highest: 3, .. }
 }
 
 test "a negative size panics" (below_zero: u8) {

@@ -1,4 +1,4 @@
-import ../jagged { BadDepth, Jagged, Order }
+import ../jagged { Jagged, Order }
 import ./arrays { three_deep }
 import ./drawing { samples }
 import ./model { Tree }
@@ -7,7 +7,6 @@ test "values are sorted within their own lists, and empty lists keep their place
   array = three_deep([[[], [9, 3, 5], [2, 1]], [], [[0], []]])
   expect "{array.sort_values()}" == "[[[], [3, 5, 9], [1, 2]], [], [[0], []]]"
   expect "{array.sort_values(:descending)}" == "[[[], [9, 5, 3], [2, 1]], [], [[0], []]]"
-  expect Jagged.scalar(1).sort_values() fails BadDepth { depth: 0, .. }
 }
 
 test "ties keep their order in both directions" {
@@ -51,7 +50,6 @@ test "a sorted list takes its contents along" {
   array = three_deep([[[9, 1], [], [5]], [], [[0]]])
   expect "{array.sort_lists_by(1, list => list.size())}" == "[[], [[0]], [[9, 1], [], [5]]]"
   expect "{array.sort_lists_by(2, list => list.values())}" == "[[[], [5], [9, 1]], [], [[0]]]"
-  expect array.sort_lists_by(each(0, 3), _ => 0) fails BadDepth { lowest: 1, highest: 2, .. }
 }
 
 // There are only three keys, so most lists have ties.

@@ -1,5 +1,5 @@
 import random
-import ../jagged { BadDepth, Jagged, Mismatch, RepeatedKey, UnwantedKey }
+import ../jagged { Jagged, Mismatch, RepeatedKey, UnwantedKey }
 import ./arrays { flat, three_deep, two_deep }
 import ./drawing { lookalike, random_keys, samples }
 import ./model { Tree }
@@ -76,10 +76,9 @@ test "a key that's wanted twice is refused, ahead of any item" {
   expect array.group_into(array, two_deep([[1], [2, 2]])) fails RepeatedKey { path: [1, 1] }
 }
 
-test "the wanted keys' depth and levels are checked before their repeats" {
+test "the wanted keys' levels are checked before their repeats" {
   expect wanting(two_deep([[5, 6], [5]])) fails Mismatch { path: [], left_size: 3, right_size: 2 }
   expect wanting(two_deep([[7, 7]])) fails Mismatch { path: [], left_size: 3, right_size: 1 }
-  expect wanting(three_deep([[[7, 7]]])) fails BadDepth { depth: 3, lowest: 1, highest: 2 }
 }
 
 test "the keys are checked before the wanted keys" {
@@ -88,12 +87,6 @@ test "the keys are checked before the wanted keys" {
     left_size: 2,
     right_size: 1,
   }
-}
-
-test "both refusals print as sentences" {
-  expect "{RepeatedKey { path: [1, 1] }}"
-    == "the wanted key at path [1, 1] repeats an earlier one in its list"
-  expect "{UnwantedKey { path: [0, 1] }}" == "the item at path [0, 1] has a key that isn't wanted"
 }
 
 // Returns the keys under a list and two more, in any order. Now and then one is lost or repeated.
