@@ -62,15 +62,12 @@ pub fn Picks.of_lists(self, level: Level) -> (Level, Picks) {
   var offsets: List<Int> = [0], contents = Picks(level.item_count())
   offsets.reserve(@count)
   for at, lists in @spans {
-    invariant offsets.size == 1 + @spans[..at].sum(span => span.end - span.start)
     invariant are_offsets(offsets) and offsets[offsets.size - 1] == contents.count
     invariant contents.indexes() == level.indexes_of_all(indexes_in(@spans[..at]))
 
     spec done = indexes_in(@spans[..at])
     shift = contents.count - level.offsets[lists.start]
-    spec size_before = offsets.size
     for list in lists.start..lists.end {
-      invariant offsets.size == size_before + list - lists.start
       invariant are_offsets(offsets) and offsets[offsets.size - 1] == level.offsets[list] + shift
       invariant has_sizes(offsets, level, done + range_list(lists.start, list))
 

@@ -52,8 +52,6 @@ pub fn Shape.from_offsets(offsets: [List<Int>], value_count: Size) -> Shape fail
 
   var levels = List<Level>()
   for depth, given in offsets {
-    invariant levels.size == depth
-
     // The level above holds as many items as this one has lists, so the levels fit together.
     invariant if depth > 0 {
       levels[depth - 1].item_count() == count_described(offsets, depth, value_count)

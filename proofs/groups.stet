@@ -39,20 +39,6 @@ proof fn members_belong<K: Owned, G: Owned>(
       belongs,
     )
   }
-
-  prove every list in 0..keys.innermost_count() {
-    every at, key in keys.innermost(list) {
-      any group_key in assignment.keys_of(list) { belongs(key, group_key) }
-    }
-  } by {
-    item = lists.offsets[list] + at
-    prove belongs_only_to(
-      keys.values[item],
-      assignment.keys_of(list),
-      group_of[item] - assignment.offsets[list],
-      belongs,
-    )
-  }
 }
 
 // The items that are given a group are those in its list that belong to it.

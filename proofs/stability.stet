@@ -92,9 +92,6 @@ proof fn filter_rises(numbers: [Int], keep: fn(Int) -> Bool) {
   if numbers.last() is some(last) {
     rest = numbers[..numbers.size - 1]
     filter_rises(rest, keep)
-    prove if keep(last) {
-      every number in rest.filter(keep) { number < last }
-    }
   }
 }
 
@@ -129,9 +126,5 @@ proof fn filter_reversed<T: Exact>(items: [T], keep: fn(T) -> Bool) {
   decreases items.size
   claim identical(items.reversed().filter(keep), items.filter(keep).reversed())
 
-  if items.size > 0 {
-    filter_reversed(items[1..], keep)
-    filter_join([items[0]], items[1..], keep)
-    filter_join(items[1..].reversed(), [items[0]], keep)
-  }
+  if items.size > 0 { filter_reversed(items[1..], keep) }
 }

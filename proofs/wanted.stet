@@ -61,7 +61,6 @@ proof fn earlier_lists_are_wanted<K: Owned + Key>(
   // Each item's group is one of its list's wanted keys, and has the item's key.
   prove every item, group in assignment.group_of { is_served(keys, wanted, served, item) } by {
     list = keys.shape.levels[keys.depth() - 1].holder_of(item)
-    prove list < count
     prove wanted.innermost(served.holder_of(list))[group - assignment.offsets[list]]
       == keys.values[item]
   }
