@@ -4,6 +4,10 @@
 // A depth is the number of positions in an item's path. In orders that hold shipments that hold
 // parcels, the whole array is at depth 0, the orders at 1, the shipments at 2 and the parcels at 3.
 // No call changes an array: each returns a new one.
+//
+// This module doesn't say `must only panic explicitly`, because the prover can't use claims for the
+// guards of a generic function that takes a closure. Here the line would also cover bands.stet and
+// picks.stet, which say why they can't have it. proofs/never_panics.stet rules out panics instead.
 
 pub module
 

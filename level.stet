@@ -2,6 +2,7 @@
 
 part proofs/indexes
 
+// All the rest relies on these offsets, so a release has to prove each index and sum here.
 must only panic explicitly
 
 // List i holds the items from offsets[i] up to offsets[i + 1]. The offsets are frozen so that

@@ -1,4 +1,8 @@
-// A choice of items at one depth, which filtering and sorting carry down to the values.
+// A choice of items at one depth, which is carried down to the values. Filtering, truncating,
+// sorting, grouping and putting back all use one to keep or move items with all they hold.
+//
+// This file doesn't say `must only panic explicitly`, because its two sums aren't proved to fit.
+// They do fit, since no caller picks an item twice.
 
 import ./level { Level, Span, are_offsets, has_sizes, indexes_of_span }
 

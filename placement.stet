@@ -1,5 +1,6 @@
 // Where some items go when they're laid out group by group.
 
+// A release has to prove each index and sum here. Only the call of `panic` below is left to run.
 must only panic explicitly
 
 import ./level { Level }

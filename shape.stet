@@ -5,6 +5,7 @@
 
 part paths
 
+// Nothing here is generic, so a release can prove each index and sum once, for every importer.
 must only panic explicitly
 
 import ./level { Level, Span, are_offsets, find_bad_offset, has_sizes, is_first_bad_size }

@@ -106,12 +106,14 @@ fn Jagged.lists_text<T: Owned + Shown>(self) -> Text {
     if needs_comma { text.add(", ") }
     pending.push(Span { ..lists, start: lists.start + 1 })
     items = @shape.levels[depth].contents(Span.one(lists.start))
-    needs_comma = depth == @depth() - 1
-    if needs_comma {
+    is_innermost = depth == @depth() - 1
+    if is_innermost {
       text.add("{@values[items.start..items.end]}")
+      needs_comma = true
     } else {
       text.add("[")
       pending.push(items)
+      needs_comma = false
     }
   }
 

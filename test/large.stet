@@ -1,6 +1,7 @@
-// Runs each call on a wide array, a long one and a very deep one. It fails if an answer is wrong or
-// a call is far too slow, and prints the times. An argument sets the number of orders in the wide
-// one.
+// Runs the main calls on a wide array, a long one and a very deep one. It then checks that calls
+// share the levels which they leave alone, groups huge lists and many small ones, and makes
+// histograms with many bands. It fails if an answer is wrong or a call is far too slow, and prints
+// the times. An argument sets the number of orders in the wide array.
 import random
 import tasks
 import ../jagged { Jagged, UnwantedKey }
