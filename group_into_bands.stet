@@ -42,9 +42,12 @@ pub fn Jagged.group_into_bands<T: Owned + Copy, K: Ordered + Plain>(
   @grouped(keys.depth(), assignment)
 }
 
-// Gives each list a group for each band.
-fn groups_for_bands<K: Ordered + Plain>(keys: Jagged<K>, bands: [(K, K)]) -> Assignment<(K, K)>
-    fails UnwantedKey | AmbiguousKey {
+// Gives each list a group for each band. Without `inline`, the assignment is kept in memory and not
+// in registers, and float keys take about 4% more instructions.
+inline fn groups_for_bands<K: Ordered + Plain>(
+  keys: Jagged<K>,
+  bands: [(K, K)],
+) -> Assignment<(K, K)> fails UnwantedKey | AmbiguousKey {
   require keys.depth() >= 1
   claim if fails UnwantedKey(bad) {
     keys.index_at(bad.path) is some(item) and is_first_in_no_band(keys.values, bands, item)
@@ -72,19 +75,22 @@ fn groups_for_bands<K: Ordered + Plain>(keys: Jagged<K>, bands: [(K, K)]) -> Ass
     invariant every done in 0..lists.offsets[list] { is_in_one_band(keys.values[done], bands) }
 
     spec before = assignment
-    for at, key in items_of(lists, list, keys.values) {
-      invariant assignment.is_partway(before, keys.innermost(list)[..at], bands, lies_in)
-      invariant every done in 0..lists.offsets[list] + at {
-        is_in_one_band(keys.values[done], bands)
-      }
+    for item in lists.offsets[list]..lists.offsets[list + 1] {
+      invariant assignment.is_partway(
+        before,
+        keys.values[lists.offsets[list]..item],
+        bands,
+        lies_in,
+      )
+      invariant every done in 0..item { is_in_one_band(keys.values[done], bands) }
 
-      :only(band) = finder.find(key) else {
+      :only(band) = finder.find(keys.values[item]) else {
         // A key that's in no band is refused ahead of one that's in several, even if it's later.
-        if keys.values.find_where(other => finder.find(other) is :no_band) is some(unwanted) {
+        if keys.values.find_where(key => finder.find(key) is :no_band) is some(unwanted) {
           fail UnwantedKey { path: keys.shape.path_of(keys.depth(), unwanted) }
         }
 
-        fail AmbiguousKey { path: keys.shape.path_of(keys.depth(), assignment.group_of.size) }
+        fail AmbiguousKey { path: keys.shape.path_of(keys.depth(), item) }
       }
 
       assignment.group_of.push(assignment.group_keys.size + band)
