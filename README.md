@@ -1,7 +1,20 @@
 # jagged
-Lists of uneven lists, nested to any depth, held as one flat list of values and one list of offsets for each level. You can filter, sort, pad, reduce, flatten, regroup and group by key or by band at any depth, and spread a shallower array across a deeper one. No call changes an array: each returns a new one.
+This Stet package holds lists of uneven lists, nested to any depth. It's for data such as orders that hold shipments that hold parcels, or documents that hold sentences that hold words. It stores them as one flat list of values, and one list of offsets for each level.
 
-Add it to a Stet project with `stet add PATH/TO/THIS/FOLDER local/jagged`. Then:
+You can filter, sort, pad, reduce, flatten, regroup and group at any depth. You can also spread a shallower array across a deeper one, such as a discount for each order onto every parcel. No call changes an array: each returns a new one.
+
+The main rules are proved for arrays of Int, and the rest are tested. The sections "What's proved" and "What's only tested" below say which are which.
+
+## A first program
+Make a project, and add the package to it:
+
+```sh
+stet new shop tool empty
+cd shop
+stet add PATH/TO/THIS/FOLDER local/jagged
+```
+
+Put this in src/main.stet, and run it with `stet run`. The comments show what it prints.
 
 ```stet
 import local/jagged { Jagged }
@@ -24,6 +37,41 @@ fn main() {
 ```
 
 demo/main.stet is a longer program, which starts from records and handles a refusal.
+
+## Depths and paths
+A *path* is an item's position in each list above it, from 0, and its *depth* is the length of that path. Above, the whole array is at depth 0, the orders are at 1, the shipments at 2 and the prices at 3, and `prices.get([2, 0, 1])` is 200. All of an array's values are at one depth, which is the array's. A call's `depth` is always that of the items which it drops, adds, moves or replaces.
+
+In *reading order*, a list comes before its contents, and those come before the next list. So `[0, 1]` comes before `[1]`, though `[1]` is shallower.
+
+## The calls
+| To | Call |
+|-|-|
+| Build an array | `Jagged.scalar(value)`, `from_list(values)` and `from_lists(lists)` give depths 0, 1 and 2. `expand(f)` replaces each value by a list, and so adds a level. `from_offsets(values, offsets)` takes a list of offsets for each depth, from depth 0 |
+| Read it | `depth()`, `values`, `offsets(depth)`, `get(path)`, `==` and `"{array}"` |
+| Look at its lists | `list_at(path)` and `lists(depth)` return views, which have `size()`, `is_empty()`, `path()` and `values()` |
+| Map | `map(f)` |
+| Filter | `filter_values(keep)`, `filter_lists(depth, keep)`, or `select(mask)` with a `Jagged<Bool>` of any depth from 1 to the array's |
+| Sort within each list | `sort_values()`, `sort_values_by(key)` and `sort_lists_by(depth, key)`. Each is stable, and takes `:descending` as a last argument |
+| Pad or shorten | `pad_values(size, fill)`, `pad_lists(depth, size)`, which adds empty lists, and `truncate(depth, size)`. Padding never shortens a list |
+| Reduce | `reduce(depth, f)` replaces each list there by `f` of all the values under it, and `counts(depth)` by its size |
+| Remove or add a level | `flatten(depth)` replaces each list there by its contents, and `regroup(counts)` undoes that |
+| Group by key | `group_by(keys)`, `group_into(keys, wanted)` or `group_into_bands(keys, bands)`, and `put_back(grouped)` undoes any of them |
+| Combine two arrays | `combine(other, f)`, where either may be deeper, `broadcast_to(deeper)`, and `check_match(other)` |
+
+The closures of `filter_lists` and `sort_lists_by` are given a view. Any closure may fail, and its failure is passed on. `sort_values_by` calls its key in no set order, so the key should depend only on the value. Every other closure is called once for each item, in reading order. To sort by the values of another array, `combine` the two first.
+
+An array of optionals, such as `reduce` makes with `max`, can't be printed. Print its `values`, or `map` each none to something else first.
+
+## When a call is refused
+| A call fails with | When |
+|-|-|
+| `Mismatch { path, left_size, right_size }` | Two arrays differ on a level that both have. The path is that of the first list, in reading order, whose sizes differ. The array that the call was made on is on the left |
+| `BadDepth { depth, lowest, highest }` | The array has nothing at that depth for the call to work on |
+| `BadOffsets { depth, position }` | Offsets don't start at 0, or fall, or don't end at the number of items below. Or depth 0 doesn't have exactly two: the position is then the first that's missing, or 2 if there are more. With no lists of offsets, any number of values but one is refused at depth 0, position 0 |
+| `BadCount { path, count }` | A count for `regroup` is negative, or the counts add up to more than an Int holds |
+| `RepeatedKey { path }` | A key is wanted twice in one list. The path is the first repeat's, in `wanted` |
+| `UnwantedKey { path }` | No key is wanted twice, but an item's key isn't wanted, or is in no band. The path is the first such item's |
+| `AmbiguousKey { path }` | Every item's key is in a band, but one is in more than one. The path is the first such item's |
 
 ## Two arrays line up by position
 **Two arrays line up by position alone, from the outermost list down, and only their lists' sizes are checked.** That goes for every call that takes two: `combine`, `broadcast_to`, `check_match`, `select`, `regroup`, `group_by`, `group_into`, `group_into_bands` and `put_back`.
@@ -56,7 +104,39 @@ fn main() {
 }
 ```
 
-## From rows to totals, and back to rows
+## Sorting by keys that may be NaN
+**A sort's key that is or holds a NaN counts as the largest,** and ties with any other such key. So it wins a "top N", and takes a row out of its place in a sort by several keys. Filter those values out first, or give the sort a key that has no NaN in it:
+
+```stet
+import local/jagged { Jagged }
+
+fn main() {
+  nan = 0.0 / 0.0
+  prices = Jagged<F64>.from_list([1.0, nan, 5.0])
+  known = prices.filter_values(price => not price.is_nan())
+  Console.print("{prices.sort_values(:descending).truncate(1, 1)}")  // [NaN]
+  Console.print("{known.sort_values(:descending).truncate(1, 1)}")   // [5]
+
+  // Each row is a region and a price. The NaN takes its row out of region 0.
+  rows = Jagged<(Int, F64)>.from_list([(0, nan), (1, 5.0), (0, 2.0)])
+  Console.print("{rows.sort_values()}")  // [(0, 2), (1, 5), (0, NaN)]
+
+  // This key keeps the regions together, and puts a NaN last in its own region.
+  by_region = rows.sort_values_by(((region, price)) => {
+    (region, price.is_nan(), if price.is_nan() { 0.0 } else { price })
+  })
+
+  Console.print("{by_region}")  // [(0, 2), (0, NaN), (1, 5)]
+}
+```
+
+## Grouping by key
+- `group_by(keys)` groups the items at the keys' depth, within each list, and so adds a level. Groups come in the order in which their keys first appear, and their items keep their order. An empty list keeps its place, with no groups. It returns a `Grouped`, which has the grouped `array` and the groups' `keys`. Keys may be whole numbers, texts or tuples of those, but floats don't compile. Group those into bands, as below.
+- `group_into(keys, wanted)` gives every list, even an empty one, exactly the wanted groups, in the wanted order. Some of those may be empty. `wanted` has any depth from 1 to the keys'. Each of its innermost lists serves all the lists at or under its path, so a flat list serves them all.
+- `put_back(grouped)` undoes a grouping. It works on any array that matches `grouped.array` down to the grouped items, whatever its values are and whatever is under those items. It goes by position, so if you filter a group and pad it again, what's left goes back to other rows.
+
+This program goes from rows to totals, and back to rows:
+
 ```stet
 import local/jagged { Jagged }
 
@@ -91,11 +171,27 @@ fn main() {
 }
 ```
 
-- `group_by(keys)` groups the items at the keys' depth, within each list, and so adds a level. Groups come in the order in which their keys first appear. It returns a `Grouped`, which has the grouped `array` and the groups' `keys`. Keys may be whole numbers, texts or tuples of those, but floats don't compile. Group those into bands, as below.
-- `group_into(keys, wanted)` gives every list exactly the wanted groups, in the wanted order, even empty ones. `wanted` has any depth from 1 to the keys'. Each of its innermost lists serves all the lists at or under its path, so a flat list serves them all.
-- `put_back(grouped)` works on any array that matches `grouped.array` down to the grouped items, whatever its values are and whatever is under those items.
+**`group_by` can order each list's groups differently, so a table of rates calls for `group_into`.** Rates line up with groups by position, and nothing is refused if the sizes match.
 
-## Postage by weight band
+```stet
+import local/jagged { Jagged }
+
+fn main() {
+  prices = Jagged<Int>.from_lists([[100, 200], [300, 400]])
+  kinds = Jagged<Text>.from_lists([["book", "toy"], ["toy", "book"]])
+
+  // The second order's first group is its toys, which would get the rate for books.
+  Console.print("{prices.group_by(kinds).array}")  // [[[100], [200]], [[300], [400]]]
+
+  // Here every order has its books first.
+  wanted = Jagged<Text>.from_list(["book", "toy"])
+  Console.print("{prices.group_into(kinds, wanted).array}")  // [[[100], [200]], [[400], [300]]]
+}
+```
+
+## Grouping into bands
+`group_into_bands(keys, bands)` gives every list, even an empty one, a group for each band, in the order given. A band is a pair of its lowest and its highest key, both included. The result is a `Grouped` like any other, whose `keys` are the bands, and its groups' sizes are a histogram. This program charges postage by weight:
+
 ```stet
 import local/jagged { Jagged }
 
@@ -116,11 +212,11 @@ fn main() {
 }
 ```
 
-`group_into_bands(keys, bands)` gives every list, even an empty one, a group for each band, in the order given. A band is a pair of its lowest and its highest key, both included. The keys and the bands' ends are numbers of one type. That may be a float, or any type of whole number, even one with a range, such as `Size` or `type Grams = Int where 1 <= it <= 5000`. Other plain values that have an order work too, such as Durations and tuples of numbers, but texts don't. Use a tuple in place of a fixed-size array such as `[Int; 2]`: that compiles and gives the right groups, but a release can't prove the search for it, and is rejected. The result is a `Grouped` like any other, whose `keys` are the bands, and its groups' sizes are a histogram.
+The keys and the bands' ends are numbers of one type. That may be a float, or any type of whole number, even one with a range, such as `Size` or `type Grams = Int where 1 <= it <= 5000`. Other plain values that have an order work too, such as Durations and tuples of numbers, but texts don't. Use a tuple in place of a fixed-size array such as `[Int; 2]`: that compiles and gives the right groups, but a release can't prove the search for it, and is rejected.
 
-A band whose lowest is above its highest, or that has a NaN for an end, holds nothing. An item whose key is in no band, as a NaN always is, is refused with UnwantedKey. A key or an end that holds a NaN, as `(1, NaN)` does, counts as one.
+A band whose lowest is above its highest, or that has a NaN for an end, holds nothing, but still gets its group. An item whose key is in no band, as a NaN always is, is refused with UnwantedKey. A key or an end that holds a NaN, as `(1, NaN)` does, counts as one.
 
-**An item whose key is in two bands is refused with AmbiguousKey,** since each item goes in exactly one group. Bands may overlap where no key lies. So `(0.0, 1.0)` and `(1.0, 2.0)` work until a key is exactly 1.0.
+**An item whose key is in two bands is refused with AmbiguousKey,** since each item goes in exactly one group. Bands may come in any order, and may overlap or repeat where no key lies. So `(0.0, 1.0)` and `(1.0, 2.0)` work until a key is exactly 1.0.
 
 To have float bands meet with no overlap and no gap, end each at the float just below the next one's start:
 
@@ -164,38 +260,33 @@ fn main() {
 
 **Load offsets in the old form, which began at depth 1, as `from_old_offsets` does.** Don't count on a refusal to tell the forms apart. If the outermost list had exactly one item, `from_offsets` accepts the old form, and gives that item alone.
 
-## Depths and paths
-A *path* is an item's position in each list above it, from 0, and its *depth* is the length of that path. Above, the whole array is at depth 0, the orders are at 1, the shipments at 2 and the prices at 3, and `prices.get([2, 0, 1])` is 200. All of an array's values are at one depth, which is the array's. A call's `depth` is always that of the items which it drops, adds, moves or replaces.
+## Time and memory
+Apart from sorts, a call on a whole array takes time in proportion to the values and lists that it reads and makes. For `group_by` and `group_into` that's on average, since they hash the keys. Grouping into bands sorts the bands once, and then makes a binary search for each key, however they overlap.
 
-| To | Call |
-|-|-|
-| Build an array | `Jagged.scalar(value)`, `from_list(values)` and `from_lists(lists)` give depths 0, 1 and 2. `expand(f)` replaces each value by a list, and so adds a level. `from_offsets(values, offsets)` takes a list of offsets for each depth, from depth 0 |
-| Read it | `depth()`, `values`, `offsets(depth)`, `get(path)`, `==` and `"{array}"` |
-| Look at its lists | `list_at(path)` and `lists(depth)` return views, which have `size()`, `is_empty()`, `path()` and `values()` |
-| Map | `map(f)` |
-| Filter | `filter_values(keep)`, `filter_lists(depth, keep)`, or `select(mask)` with a `Jagged<Bool>` of any depth from 1 to the array's |
-| Sort within each list | `sort_values()`, `sort_values_by(key)` and `sort_lists_by(depth, key)`. Each is stable, and takes `:descending` as a last argument |
-| Pad or shorten | `pad_values(size, fill)`, `pad_lists(depth, size)`, which adds empty lists, and `truncate(depth, size)`. Padding never shortens a list |
-| Reduce | `reduce(depth, f)` replaces each list there by `f` of all the values under it, and `counts(depth)` by its size |
-| Remove or add a level | `flatten(depth)` replaces each list there by its contents, and `regroup(counts)` undoes that |
-| Group by key | `group_by(keys)`, `group_into(keys, wanted)` or `group_into_bands(keys, bands)`, and `put_back(grouped)` undoes any of them |
-| Combine two arrays | `combine(other, f)`, where either may be deeper, `broadcast_to(deeper)`, and `check_match(other)` |
+Grouping is never quadratic, and usually takes within a few times as long as sorting shuffled keys in the same lists. But it can take much longer than that sort, as the first and last rows show. These times are for 2 million Ints.
 
-The closures of `filter_lists` and `sort_lists_by` are given a view. Any closure may fail, and its failure is passed on. `sort_values_by` calls its key in no set order, so the key should depend only on the value. To sort by the values of another array, `combine` the two first.
+| The array | The grouping | Its time | A sort's time |
+|-|-|-|-|
+| One value in each list | `group_by` | 39 ms | 5 ms |
+| One list | `group_by`, with a million possible keys | about 190 ms | about 70 ms |
+| One list | 1,000 bands | about 90 ms | about 70 ms |
+| One list | A million bands | 726 ms | 56 ms |
 
-An array of optionals, such as `reduce` makes with `max`, can't be printed. Print its `values`, or `map` each none to something else first.
+Keys that are texts took up to about 0.5 s. The 1,000 bands took about 1.5 times as long as `group_into` by the bands' numbers, and `put_back` took less than a sort.
 
-| A call fails with | When |
-|-|-|
-| `Mismatch { path, left_size, right_size }` | Two arrays differ on a level that both have. The path is that of the first list, in reading order, whose sizes differ. The array that the call was made on is on the left |
-| `BadDepth { depth, lowest, highest }` | The array has nothing at that depth for the call to work on |
-| `BadOffsets { depth, position }` | Offsets don't start at 0, or fall, or don't end at the number of items below. Or depth 0 doesn't have exactly two: the position is then the first that's missing, or 2 if there are more. With no lists of offsets, any number of values but one is refused at depth 0, position 0 |
-| `BadCount { path, count }` | A count for `regroup` is negative, or the counts add up to more than an Int holds |
-| `RepeatedKey { path }` | A key is wanted twice in one list. The path is the first repeat's, in `wanted` |
-| `UnwantedKey { path }` | No key is wanted twice, but an item's key isn't wanted, or is in no band. The path is the first such item's |
-| `AmbiguousKey { path }` | Every item's key is in a band, but one is in more than one. The path is the first such item's |
+**Each group takes memory even if it's empty,** and `group_into` and `group_into_bands` give every list all its groups. So 100,000 lists in 1,000 bands took over 3 GB, and running out of memory stops the program.
 
-Apart from sorts, a call on a whole array takes time in proportion to the values and lists that it reads and makes. For grouping that's on average, since it hashes the keys. On 2 million values, it took 20 to 150 ms with Int keys, and up to 0.5 s with texts. That's at most about four times as long as sorting shuffled keys in the same lists, and `put_back` took less than that sort. Grouping into bands sorts the bands once, and then makes a binary search for each key, however they overlap. With 1,000 bands, 2 million keys took about 90 ms, which is as long as their sort, and 1.5 times as long as `group_into` by the bands' numbers. Arrays share the levels that a call leaves alone, but not their values. Memory is the only limit on size and depth, except that one list can have at most 2^32 - 1 groups.
+Arrays share the levels that a call leaves alone, but not their values. Memory is the only limit on size and depth, except that one list can have at most 2^32 - 1 groups.
+
+## What's checked at run time
+- A size for padding or truncating that's negative, or above 2^56, panics. So `Int.max_value()` can't be passed to mean "no limit".
+- Running out of memory, as padding to a huge size or wanting many groups in each of many lists can, stops the program.
+- `filter_lists`, `select`, `truncate`, `sort_lists_by`, grouping and putting back share two helpers, whose sums and indexes are checked as they run. Only a bug of ours could fail one of those.
+
+## In a program that must not panic
+A program that says `must not panic` can't use the calls that share those two helpers: `filter_lists`, `select`, `truncate`, `sort_lists_by`, `group_by`, `group_into`, `group_into_bands` and `put_back`. If it makes one of them, its release may name its other calls on arrays too.
+
+With whole numbers, and closures that can't panic, it can be released with every other call. For `pad_values` and `pad_lists`, the size has to be known to be in range, as a `Size` is. Each release proves that for its own program. test/no_panics.sh releases one that makes all those calls, with Int, u64 and a type that has a range.
 
 ## What's proved
 These rules are proved for arrays of Int with Int keys, and for bands with keys of Size, F64 and `(Int, F64)` too. They share two gaps:
@@ -240,19 +331,29 @@ These rules are proved for arrays of Int with Int keys, and for bands with keys 
 
 ## What's only tested
 - **Refusals:** what a BadDepth or a BadOffsets says, which other counts `regroup` accepts, and what its Mismatch says. Also whether a refusal is a BadDepth or a Mismatch, as above, and how refusals print.
-- **Closures:** that each call passes on its closure's failure, that `sort_values_by` is still right if its key could fail or has effects, and that `reduce` calls its closure just once for each list.
+- **Closures:** that each call passes on its closure's failure, that `sort_values_by` is still right if its key could fail or has effects, and that every other closure is called once for each item, in reading order.
 - **Building and reading:** what an array prints as, what `scalar` and a view's `is_empty()` return, and that `offsets` refuses a depth that has no lists.
 - **Other types:** texts and floats have a few tests, which include where a NaN sorts, and grouping by texts and tuples. test/float_keys.sh checks that `group_by` and `group_into` don't compile with floats. The search for a key's band is also tested with u64, i128, F32, whole numbers with ranges, Bools, Durations, tuples, fixed-size arrays and records, and test/band_keys.sh releases a program that groups F32s, grams, sizes, Durations and pairs into bands.
 - **Time:** test/large.stet runs the main calls on 1.8 million values, on lists of 500,000 items and on an array of depth 300,000. It also groups one list of a million items, a million small lists and a mix, by keys that all differ and that all agree, and makes histograms of 2 million keys with 1,000 and 100,000 bands. It fails if a check takes 5 s of CPU time, where the slowest takes about 0.5 s. That catches a quadratic call, or a `map`, `reduce`, filter, sort or truncation of values that copies the levels above them. It wouldn't catch a call that's just a few times slower.
 
 The calls are also compared with a plain tree of lists, on random arrays of depths 0 to 5. Up to depth 3, those have lists of up to 70 items. test/readme.sh runs the programs on this page, and checks what they print.
 
-## What's checked at run time
-- A size for padding or truncating that's negative, or above 2^56, panics.
-- Running out of memory, as padding to a huge size or wanting many groups in each of many lists can, stops the program.
-- `filter_lists`, `select`, `truncate`, `sort_lists_by`, grouping and putting back share two helpers, whose sums and indexes are checked as they run. Only a bug of ours could fail one of those.
+## Running the proofs and the tests
+Run these in this folder. A change has to pass the last two, which take a few minutes together.
 
-## In a program that must not panic
-A program that says `must not panic` can't use the calls that share those two helpers: `filter_lists`, `select`, `truncate`, `sort_lists_by`, `group_by`, `group_into`, `group_into_bands` and `put_back`. If it makes one of them, its release may name its other calls on arrays too.
+| To | Run |
+|-|-|
+| Run the tests, after an edit | `stet test` |
+| Prove all the package's claims | `stet prove proved.stet` |
+| Also prove them as the demo and the scripts use them | `stet prove --thorough` |
+| Run the tests in full, and the scripts | `stet test --thorough --scripts` |
 
-With whole numbers, and closures that can't panic, it can be released with every other call. For `pad_values` and `pad_lists`, the size has to be known to be in range, as a `Size` is. Each release proves that for its own program. test/no_panics.sh releases one that makes all those calls, with Int, u64 and a type that has a range.
+Each claim stands with the function or the type that it's about. proved.stet has the laws that take several calls, and proofs/ has lemmas, which are never compiled.
+
+| A test of | Belongs in |
+|-|-|
+| A module that users can't import | A .tests file beside it, as bands.tests is beside bands.stet. refusals.tests has every refusal's sentence |
+| A public call | The file in tests/ for that kind of call. But wrong depths all go in tests/depths.tests, and how closures are called in tests/closures.tests |
+| What takes a release, a program that mustn't compile, or real time | A script in test/. One that needs a program that imports the package begins with test/support/importer.sh |
+
+Three files in tests/ have only helpers. model.tests is the plain tree of lists, which has to stay apart from the code that it checks. drawing.tests draws random trees, and arrays.tests has short ways to write out an array.
